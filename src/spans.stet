@@ -1,0 +1,64 @@
+// A layer's pixels as ranges on one number line, with the rows laid end to end. The rows are set
+// far enough apart that no solid reaches from one into the next, so the pixel in the next row is
+// always `row_stride` away, and a single sweep along two lists finds everything that touches.
+
+// A million pixels is some 20 m on a printer. The limit keeps counts of cells far inside an Int.
+pub const max_side = 1_000_000
+
+pub const row_stride = 1 << 21
+
+// Solid pixels in row `y`, from column `start` up to but not including column `end`.
+pub data Run { y: u32, start: u32, end: u32 } where y < max_side and start <= end <= max_side
+
+// The positions from `start` up to but not including `end`.
+pub data Span { start: Int, end: Int }
+
+pub fn position(x: Int, y: Int) -> Int { y * row_stride + x }
+pub fn column_of(at: Int) -> Int { at.floor_mod(row_stride) }
+pub fn row_of(at: Int) -> Int { at.floor_div(row_stride) }
+
+// Returns the runs' pixels as spans that are in order, and of which no two touch.
+pub fn solid_spans(runs: [Run]) -> List<Span> {
+  var spans =
+    runs.map(run => Span { start: position(run.start, run.y), end: position(run.end, run.y) })
+
+  // A slicer usually scans in order, so there's seldom anything to sort.
+  if not is_in_order(spans) { spans.sort_by_int(span => span.start) }
+  merged(spans)
+}
+
+fn is_in_order(spans: [Span]) -> Bool {
+  for i in 1..spans.size {
+    if spans[i - 1].start > spans[i].start { return false }
+  }
+
+  true
+}
+
+// Drops the empty spans, and makes one of any that overlap or meet.
+fn merged(sorted: [Span]) -> List<Span> {
+  var out = List<Span>()
+  for span in sorted {
+    if span.start >= span.end { continue }
+    if out.size > 0 and span.start <= out[out.size - 1].end {
+      out[out.size - 1].end = max(out[out.size - 1].end, span.end)
+    } else {
+      out.push(span)
+    }
+  }
+
+  out
+}
+
+// Calls `visit(i, j, shared)` for each `left[i]` that overlaps `right[j]` once it's moved along by
+// `shift`. Each list has to be in order, with no overlaps of its own.
+pub inline fn each_overlap(left: [Span], right: [Span], shift: Int, visit: fn(Size, Size, Span)) {
+  var i = 0, j = 0
+  while i < left.size and j < right.size {
+    left_end = left[i].end + shift
+    start = max(left[i].start + shift, right[j].start)
+    end = min(left_end, right[j].end)
+    if start < end { visit(i, j, Span { start, end }) }
+    if left_end <= right[j].end { i += 1 } else { j += 1 }
+  }
+}
