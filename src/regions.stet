@@ -13,6 +13,14 @@ pub data Regions {
   shapes: List<Shape> = [],
 }
 
+// Says that a region of one layer is connected to a region of the next.
+pub data Link { below: Size, above: Size }
+
+// A sweep finds the same link row after row. Repeats do no harm, so only the easy ones are dropped.
+pub fn add_link(edit links: List<Link>, link: Link) {
+  if links.last() != link { links.push(link) }
+}
+
 pub fn solid_regions(take spans: List<Span>, layer: Int) -> Regions {
   var sets = UnionFind()
   each_overlap(spans, spans, row_stride, (i, j, _) => { _ = sets.union(i, j) })

@@ -1,0 +1,90 @@
+// A slow, plain inspector, which keeps every cell and floods them again for each question. It's
+// written from the rules, and shares nothing with the library but its public types.
+
+import resin { Cell, Event, Shape }
+
+// The solid cells of a whole print, which lie in `0..side` both ways.
+pub data Print { side: Int, layers: Int, solid: Set<Cell> }
+
+pub fn Print.solid_in(self, layer: Int) -> List<Cell> {
+  @solid.filter(cell => cell.layer == layer).keys().sorted()
+}
+
+// The events that pushing this layer should return.
+pub fn expected_events(print: Print, layer: Int, overhang: Int) -> List<Event> {
+  var events = List<Event>()
+  for region in components(print.solid_in(layer), []) {
+    if layer > 0 and holds_of(print, region, overhang).is_empty() {
+      events.push(:unsupported_start(shape_of(region)))
+    }
+  }
+
+  events
+}
+
+// A cell, and the one in the layer below that holds it.
+pub data Hold { above: Cell, below: Cell }
+
+fn holds_of(print: Print, region: [Cell], overhang: Int) -> List<Hold> {
+  var holds = List<Hold>()
+  for below in print.solid_in(region[0].layer - 1) {
+    for above in region {
+      if squared_distance(above, below) <= overhang * overhang { holds.push(Hold { above, below }) }
+    }
+  }
+
+  nearest = holds.min_by(hold => (squared_distance(hold.above, hold.below), hold.below, hold.above))
+    else return []
+
+  direct = holds.filter(hold => squared_distance(hold.above, hold.below) == 0)
+  if direct.is_empty() { [nearest] } else { direct }
+}
+
+fn squared_distance(a: Cell, b: Cell) -> Int { (a.x - b.x).pow(2) + (a.y - b.y).pow(2) }
+
+// Groups the cells that are connected by faces or by holds. Each group is in order.
+pub fn components(cells: [Cell], holds: [Hold]) -> List<List<Cell>> {
+  var left = Set.of(cells), groups = List<List<Cell>>(), partners = Map<Cell, List<Cell>>()
+  for hold in holds {
+    partners.get_or_insert(hold.above, []).push(hold.below)
+    partners.get_or_insert(hold.below, []).push(hold.above)
+  }
+
+  for cell in cells {
+    var group = List<Cell>(), waiting: List<Cell> = [cell]
+    while waiting.pop() is some(next) {
+      if not left.swap_remove(next) { continue }
+      group.push(next)
+      waiting.extend(neighbors(next))
+      if partners.get(next) is some(others) { waiting.extend(others) }
+    }
+
+    if not group.is_empty() { groups.push(group.sorted()) }
+  }
+
+  groups
+}
+
+fn neighbors(cell: Cell) -> [Cell; 6] {
+  [
+    Cell { ..cell, x: cell.x - 1 },
+    Cell { ..cell, x: cell.x + 1 },
+    Cell { ..cell, y: cell.y - 1 },
+    Cell { ..cell, y: cell.y + 1 },
+    Cell { ..cell, layer: cell.layer - 1 },
+    Cell { ..cell, layer: cell.layer + 1 },
+  ]
+}
+
+pub fn shape_of(cells: [Cell]) -> Shape {
+  layers = cells.map(cell => cell.layer).sorted()
+  ys = cells.map(cell => cell.y).sorted()
+  xs = cells.map(cell => cell.x).sorted()
+  last = cells.size - 1
+  Shape {
+    volume: cells.size,
+    first: cells.sorted()[0],
+    low: Cell { layer: layers[0], y: ys[0], x: xs[0] },
+    high: Cell { layer: layers[last], y: ys[last], x: xs[last] },
+  }
+}

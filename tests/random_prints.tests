@@ -1,0 +1,54 @@
+// Compares the library with the plain model, on small prints of every density.
+
+import random { Rng }
+import resin { Cell, Event, Inspector, Run, Settings }
+import ./model { Print, expected_events }
+
+// Each cell may copy the one below, which makes pillars and shafts as well as noise.
+fn random_print(edit rng: Rng) -> Print {
+  var print = Print { side: 3 + rng.below(5), layers: 2 + rng.below(7), solid: Set() }
+  density = 0.1 + 0.8 * rng.float()
+  steadiness = 0.8 * rng.float()
+  for layer in 0..print.layers {
+    for y in 0..print.side {
+      for x in 0..print.side {
+        is_solid = if layer > 0 and rng.chance(steadiness) {
+          print.solid.has(Cell { layer: layer - 1, y, x })
+        } else {
+          rng.chance(density)
+        }
+
+        if is_solid { print.solid.add(Cell { layer, y, x }) }
+      }
+    }
+  }
+
+  print
+}
+
+// The layer's pixels as runs of any length, which overlap and come in any order.
+fn untidy_runs(print: Print, layer: Int, edit rng: Rng) -> List<Run> {
+  var runs = List<Run>()
+  for cell in print.solid_in(layer) {
+    var end = cell.x + 1
+    while print.solid.has(Cell { ..cell, x: end }) and rng.chance(0.5) { end += 1 }
+    runs.push(Run { y: u32(cell.y), start: u32(cell.x), end: u32(end) })
+  }
+
+  rng.shuffle(edit runs)
+  runs
+}
+
+fn in_any_order(events: [Event]) -> List<Text> { events.map(event => "{event}").sorted() }
+
+test "each layer shows what the model finds by keeping every cell" (seed: u64) {
+  var rng = random.new(seed)
+  for overhang in 0..4 {
+    print = random_print(edit rng)
+    var inspector = Inspector(Settings { overhang: u32(overhang) })
+    for layer in 0..print.layers {
+      events = inspector.push_layer(untidy_runs(print, layer, edit rng))
+      expect in_any_order(events) == in_any_order(expected_events(print, layer, overhang))
+    }
+  }
+}
