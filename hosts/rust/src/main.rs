@@ -1,0 +1,27 @@
+//! Slices a faulty knight, and prints what the inspector says about him.
+use slicer::Model;
+use std::error::Error;
+use stet_resin::{Event, Inspector, Settings, Shape};
+
+fn main() -> Result<(), Box<dyn Error>> {
+    let mut model = Model::default();
+    model.add_knight([0, 0], 1);
+
+    let mut inspector = Inspector::new(&Settings { overhang: 2 })?;
+    for layer in 0..model.layer_count() {
+        for event in inspector.push_layer(&model.slice(layer))? {
+            println!("layer {layer:3}: {}", describe(&event));
+        }
+    }
+    Ok(())
+}
+
+fn describe(event: &Event) -> String {
+    match event {
+        Event::UnsupportedStart(shape) => format!("FAULT  a piece starts in midair: {}", cells(shape)),
+    }
+}
+
+fn cells(Shape { volume, low, high, .. }: &Shape) -> String {
+    format!("{volume} cells in x {}-{}, y {}-{}, layers {}-{}", low.x, high.x, low.y, high.y, low.layer, high.layer)
+}

@@ -1,0 +1,38 @@
+//! What a caller in Rust sees.
+use slicer::Model;
+use stet_resin::{Cell, Event, Inspector, Run, Settings};
+
+const SETTINGS: Settings = Settings { overhang: 2 };
+
+fn inspect(model: &Model) -> Vec<Event> {
+    let mut inspector = Inspector::new(&SETTINGS).unwrap();
+    (0..model.layer_count()).flat_map(|layer| inspector.push_layer(&model.slice(layer)).unwrap()).collect()
+}
+
+fn knight() -> Model {
+    let mut model = Model::default();
+    model.add_knight([0, 0], 1);
+    model
+}
+
+#[test]
+fn the_sword_tip_is_the_only_unsupported_start() {
+    let events = inspect(&knight());
+    let [Event::UnsupportedStart(tip)] = &events[..] else { panic!("{events:?}") };
+    assert_eq!((tip.volume, &tip.first), (13, &Cell { layer: 40, y: 28, x: 74 }));
+}
+
+#[test]
+fn a_layer_with_a_bad_run_is_refused_and_changes_nothing() {
+    let good = Run { y: 0, start: 0, end: 1 };
+    let mut inspector = Inspector::new(&SETTINGS).unwrap();
+    for bad in
+        [Run { y: 0, start: 5, end: 4 }, Run { y: 1_000_000, start: 0, end: 1 }, Run { y: 0, start: 0, end: 1_000_001 }]
+    {
+        let error = inspector.push_layer(&[good.clone(), bad]).unwrap_err();
+        assert_eq!(error.kind, stet_resin::stet::ErrorKind::InvalidArgument);
+    }
+
+    // This is still the first layer, so the plate supports it.
+    assert_eq!(inspector.push_layer(&[Run { y: 50, start: 50, end: 51 }]).unwrap(), []);
+}
