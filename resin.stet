@@ -3,6 +3,7 @@
 
 pub module
 
+import ./src/bodies { Bodies }
 import ./src/regions { Regions, solid_regions }
 import ./src/shapes
 import ./src/spans { solid_spans }
@@ -11,6 +12,7 @@ import ./src/support { find_support }
 pub type Run = spans.Run
 pub type Cell = shapes.Cell
 pub type Shape = shapes.Shape
+pub type Join = bodies.Join
 
 // What the printer and the resin can manage.
 pub data Settings {
@@ -23,9 +25,18 @@ pub data Settings {
 pub type Event =
   // A fault: a piece starts in midair. The shape is that of its first layer.
   | unsupported_start(Shape)
+  // A fault: a piece that started in midair has ended, without ever joining one on the plate.
+  | loose_piece(Shape)
+  // Two pieces became one. It stands on the plate if `into` is in layer 0.
+  | pieces_joined(Join)
 
 // Follows one print. It keeps the latest layer, and a summary of what that layer is connected to.
-pub type Inspector { settings: Settings, layer: Size = 0, solid: Regions = Regions {} }
+pub type Inspector {
+  settings: Settings,
+  layer: Size = 0,
+  solid: Regions = Regions {},
+  pieces: Bodies = Bodies(),
+}
 
 export fn Inspector.new(settings: Settings) -> Inspector { Inspector { settings } }
 
@@ -39,7 +50,17 @@ export fn Inspector.push_layer(edit self, runs: [Run]) -> List<Event> {
     if joint is none { events.push(:unsupported_start(solid.shapes[region])) }
   }
 
+  for change in @pieces.advance(solid.shapes, held.links) {
+    match change {
+      :joined(join) => events.push(:pieces_joined(join))
+      :ended(piece) => if piece.first.layer > 0 { events.push(:loose_piece(piece)) }
+    }
+  }
+
   @solid = solid
   @layer += 1
   events
 }
+
+// Ends the print, and returns what's shown by there being nothing above the last layer.
+export fn Inspector.finish(take self) -> List<Event> { @push_layer([]) }

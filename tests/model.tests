@@ -1,7 +1,7 @@
 // A slow, plain inspector, which keeps every cell and floods them again for each question. It's
 // written from the rules, and shares nothing with the library but its public types.
 
-import resin { Cell, Event, Shape }
+import resin { Cell, Event, Join, Shape }
 
 // The solid cells of a whole print, which lie in `0..side` both ways.
 pub data Print { side: Int, layers: Int, solid: Set<Cell> }
@@ -10,7 +10,11 @@ pub fn Print.solid_in(self, layer: Int) -> List<Cell> {
   @solid.filter(cell => cell.layer == layer).keys().sorted()
 }
 
-// The events that pushing this layer should return.
+pub fn Print.solid_through(self, last_layer: Int) -> List<Cell> {
+  @solid.keys().filter(cell => cell.layer <= last_layer)
+}
+
+// The events that pushing this layer should return. The one after the last stands for finishing.
 pub fn expected_events(print: Print, layer: Int, overhang: Int) -> List<Event> {
   var events = List<Event>()
   for region in components(print.solid_in(layer), []) {
@@ -19,7 +23,39 @@ pub fn expected_events(print: Print, layer: Int, overhang: Int) -> List<Event> {
     }
   }
 
+  now = pieces_through(print, layer, overhang)
+  for piece in pieces_through(print, layer - 1, overhang) {
+    if not piece.any(cell => cell.layer == layer - 1) { continue }
+    grown = group_with(now, piece[0])
+    if grown == piece and piece.all(cell => cell.layer != 0) {
+      events.push(:loose_piece(shape_of(piece)))
+    }
+
+    if grown[0] != piece[0] {
+      events.push(:pieces_joined(Join { part: shape_of(piece), into: grown[0] }))
+    }
+  }
+
   events
+}
+
+fn group_with(groups: [List<Cell>], cell: Cell) -> List<Cell> {
+  groups.first_where(group => group.has(cell)) else panic("every cell is in a group")
+}
+
+fn pieces_through(print: Print, last_layer: Int, overhang: Int) -> List<List<Cell>> {
+  components(print.solid_through(last_layer), holds_through(print, last_layer, overhang))
+}
+
+pub fn holds_through(print: Print, last_layer: Int, overhang: Int) -> List<Hold> {
+  var holds = List<Hold>()
+  for layer in 1..=last_layer {
+    for region in components(print.solid_in(layer), []) {
+      holds.append(holds_of(print, region, overhang))
+    }
+  }
+
+  holds
 }
 
 // A cell, and the one in the layer below that holds it.

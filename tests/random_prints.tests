@@ -50,5 +50,8 @@ test "each layer shows what the model finds by keeping every cell" (seed: u64) {
       events = inspector.push_layer(untidy_runs(print, layer, edit rng))
       expect in_any_order(events) == in_any_order(expected_events(print, layer, overhang))
     }
+
+    last_events = inspector.finish()
+    expect in_any_order(last_events) == in_any_order(expected_events(print, print.layers, overhang))
   }
 }

@@ -13,12 +13,17 @@ fn main() -> Result<(), Box<dyn Error>> {
             println!("layer {layer:3}: {}", describe(&event));
         }
     }
+    for event in inspector.finish()? {
+        println!("at the end: {}", describe(&event));
+    }
     Ok(())
 }
 
 fn describe(event: &Event) -> String {
     match event {
         Event::UnsupportedStart(shape) => format!("FAULT  a piece starts in midair: {}", cells(shape)),
+        Event::LoosePiece(shape) => format!("FAULT  a piece never joins the model: {}", cells(shape)),
+        Event::PiecesJoined(join) => format!("note   a piece joins another: {}", cells(&join.part)),
     }
 }
 

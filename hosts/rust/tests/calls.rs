@@ -6,7 +6,12 @@ const SETTINGS: Settings = Settings { overhang: 2 };
 
 fn inspect(model: &Model) -> Vec<Event> {
     let mut inspector = Inspector::new(&SETTINGS).unwrap();
-    (0..model.layer_count()).flat_map(|layer| inspector.push_layer(&model.slice(layer)).unwrap()).collect()
+    let mut events = Vec::new();
+    for layer in 0..model.layer_count() {
+        events.extend(inspector.push_layer(&model.slice(layer)).unwrap());
+    }
+    events.extend(inspector.finish().unwrap());
+    events
 }
 
 fn knight() -> Model {
@@ -16,10 +21,11 @@ fn knight() -> Model {
 }
 
 #[test]
-fn the_sword_tip_is_the_only_unsupported_start() {
+fn the_knight_has_just_the_faults_he_was_given() {
     let events = inspect(&knight());
-    let [Event::UnsupportedStart(tip)] = &events[..] else { panic!("{events:?}") };
+    let [Event::UnsupportedStart(tip), Event::PiecesJoined(sword)] = &events[..] else { panic!("{events:?}") };
     assert_eq!((tip.volume, &tip.first), (13, &Cell { layer: 40, y: 28, x: 74 }));
+    assert_eq!((sword.part.volume, &sword.part.first, sword.into.layer), (13 * 50, &tip.first, 0));
 }
 
 #[test]
