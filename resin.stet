@@ -3,7 +3,8 @@
 
 pub module
 
-import ./src/bodies { Bodies }
+import ./src/bodies { Bodies, Change }
+import ./src/hollows { Hollows, outside }
 import ./src/regions { Regions, solid_regions }
 import ./src/shapes
 import ./src/spans { solid_spans }
@@ -29,6 +30,12 @@ pub type Event =
   | loose_piece(Shape)
   // Two pieces became one. It stands on the plate if `into` is in layer 0.
   | pieces_joined(Join)
+  // A fault: this layer has closed a hollow that has no way out, and so traps resin.
+  | sealed_cavity(Shape)
+  // A hollow that was walled in until this layer now leads outside. The shape is what lies below.
+  | hollow_opened(Shape)
+  // Two hollows became one, which is still walled in.
+  | hollows_joined(Join)
 
 // Follows one print. It keeps the latest layer, and a summary of what that layer is connected to.
 pub type Inspector {
@@ -36,6 +43,7 @@ pub type Inspector {
   layer: Size = 0,
   solid: Regions = Regions {},
   pieces: Bodies = Bodies(),
+  hollows: Hollows = Hollows(),
 }
 
 export fn Inspector.new(settings: Settings) -> Inspector { Inspector { settings } }
@@ -57,6 +65,8 @@ export fn Inspector.push_layer(edit self, runs: [Run]) -> List<Event> {
     }
   }
 
+  for change in @hollows.advance(solid.spans, @layer) { events.push(hollow_event(change)) }
+
   @solid = solid
   @layer += 1
   events
@@ -64,3 +74,11 @@ export fn Inspector.push_layer(edit self, runs: [Run]) -> List<Event> {
 
 // Ends the print, and returns what's shown by there being nothing above the last layer.
 export fn Inspector.finish(take self) -> List<Event> { @push_layer([]) }
+
+fn hollow_event(change: Change) -> Event {
+  match change {
+    :joined(join) if join.into == outside => :hollow_opened(join.part)
+    :joined(join) => :hollows_joined(join)
+    :ended(hollow) => :sealed_cavity(hollow)
+  }
+}

@@ -22,6 +22,9 @@ fn describe(event: Event) -> Text {
     :unsupported_start(shape) => "island of {size_and_place(shape)}"
     :loose_piece(shape) => "loose piece of {size_and_place(shape)}"
     :pieces_joined(join) => "piece of {size_and_place(join.part)} joins {place(join.into)}"
+    :sealed_cavity(shape) => "cavity of {size_and_place(shape)}"
+    :hollow_opened(shape) => "hollow of {size_and_place(shape)} opens"
+    :hollows_joined(join) => "hollow of {size_and_place(join.part)} joins {place(join.into)}"
   }
 }
 
@@ -73,4 +76,51 @@ test "branches of one piece aren't said to join" { expect inspect(["###", "#.#",
 test "a piece within the overhang belongs to the nearest solid" {
   expect inspect(["#", "#....#", "...#"], overhang: 3)
     == ["1: island of 1 at 5,0,1", "end: loose piece of 2 at 5,0,1"]
+}
+
+const slab = "#####/#####/#####"
+const ring = "#####/#...#/#####"
+const two_holes = "#####/#.#.#/#####"
+
+test "a cavity is reported by the layer that closes it" {
+  expect inspect([slab, ring, ring, slab, slab]) == ["3: cavity of 6 at 1,1,1"]
+}
+
+test "a hollow with a drain isn't sealed, wherever the drain is" {
+  expect inspect([slab, ring, ring]) == ["end: hollow of 6 at 1,1,1 opens"]
+  expect inspect([slab, ring, "#####/#...#/##.##", ring, slab]) == ["2: hollow of 3 at 1,1,1 opens"]
+  expect inspect([slab, "#####/....#/#####", ring, slab]) == []
+  expect inspect(["#####/##.##/#####", ring, slab]) == []
+}
+
+test "two hollows that join are one cavity" {
+  expect inspect([slab, two_holes, ring, two_holes, slab])
+    == ["2: hollow of 1 at 3,1,1 joins 1,1,1", "4: cavity of 7 at 1,1,1"]
+}
+
+test "a dead end drains through a branch that opens long after it was capped" {
+  chimney = "#####/###.#/#####"
+  expect inspect([slab, ring, two_holes, chimney, chimney]) == ["end: hollow of 7 at 1,1,1 opens"]
+}
+
+test "resin doesn't drain past an edge or a corner" {
+  expect inspect([".#./###/.#.", ".#./#.#/.#.", ".#./###/.#."]) == ["2: cavity of 1 at 1,1,1"]
+}
+
+test "a solid inside a cavity isn't counted in its volume" {
+  block = "#####/#####/#####/#####/#####"
+  room = "#####/#...#/#...#/#...#/#####"
+  expect inspect([block, room, "#####/#...#/#.#.#/#...#/#####", room, block])
+    == ["2: island of 1 at 2,2,2", "3: loose piece of 1 at 2,2,2", "4: cavity of 26 at 1,1,1"]
+}
+
+test "a cavity may reach every edge of the largest layer" {
+  y: u32 = max_side - 3
+  full = [y, y + 1, y + 2].map(row => Run { y: row, start: 0, end: max_side })
+  ends = [Run { y: y + 1, start: 0, end: 1 }, Run { y: y + 1, start: max_side - 1, end: max_side }]
+
+  var inspector = Inspector(Settings { overhang: 0 })
+  expect inspector.push_layer(full) == []
+  expect inspector.push_layer([full[0], ends[0], ends[1], full[2]]) == []
+  expect inspector.push_layer(full).map(describe) == ["cavity of 999998 at 1,999998,1"]
 }

@@ -50,6 +50,20 @@ fn merged(sorted: [Span]) -> List<Span> {
   out
 }
 
+// Returns the spans between the solid ones, from the row before the first that a run can be in to
+// the row after the last. All the empty space from one row's last solid to the next solid is one
+// gap.
+pub fn gaps_around(solid: [Span]) -> List<Span> {
+  var gaps = List<Span>(), start = position(0, -1)
+  for span in solid {
+    gaps.push(Span { start, end: span.start })
+    start = span.end
+  }
+
+  gaps.push(Span { start, end: position(0, max_side + 1) })
+  gaps
+}
+
 // Calls `visit(i, j, shared)` for each `left[i]` that overlaps `right[j]` once it's moved along by
 // `shift`. Each list has to be in order, with no overlaps of its own.
 pub inline fn each_overlap(left: [Span], right: [Span], shift: Int, visit: fn(Size, Size, Span)) {

@@ -16,6 +16,44 @@ pub fn Print.solid_through(self, last_layer: Int) -> List<Cell> {
 
 // The events that pushing this layer should return. The one after the last stands for finishing.
 pub fn expected_events(print: Print, layer: Int, overhang: Int) -> List<Event> {
+  solid_events(print, layer, overhang) + hollow_events(print, layer)
+}
+
+fn hollow_events(print: Print, layer: Int) -> List<Event> {
+  var events = List<Event>()
+  now = spaces_through(print, layer)
+  for space in spaces_through(print, layer - 1) {
+    if is_outside(space) or not space.any(cell => cell.layer == layer - 1) { continue }
+    grown = group_with(now, space[0])
+    if is_outside(grown) {
+      events.push(:hollow_opened(shape_of(space)))
+    } else if grown == space {
+      events.push(:sealed_cavity(shape_of(space)))
+    } else if grown[0] != space[0] {
+      events.push(:hollows_joined(Join { part: shape_of(space), into: grown[0] }))
+    }
+  }
+
+  events
+}
+
+// The connected sets of empty cells, with a margin of air around the print and under it.
+pub fn spaces_through(print: Print, last_layer: Int) -> List<List<Cell>> {
+  var empty = List<Cell>()
+  for layer in -1..=last_layer {
+    for y in -1..=print.side {
+      for x in -1..=print.side {
+        if not print.solid.has(Cell { layer, y, x }) { empty.push(Cell { layer, y, x }) }
+      }
+    }
+  }
+
+  components(empty, [])
+}
+
+pub fn is_outside(space: [Cell]) -> Bool { space.any(cell => cell.x == -1) }
+
+fn solid_events(print: Print, layer: Int, overhang: Int) -> List<Event> {
   var events = List<Event>()
   for region in components(print.solid_in(layer), []) {
     if layer > 0 and holds_of(print, region, overhang).is_empty() {

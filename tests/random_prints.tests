@@ -2,7 +2,7 @@
 
 import random { Rng }
 import resin { Cell, Event, Inspector, Run, Settings }
-import ./model { Print, expected_events }
+import ./model { Print, expected_events, is_outside, shape_of, spaces_through }
 
 // Each cell may copy the one below, which makes pillars and shafts as well as noise.
 fn random_print(edit rng: Rng) -> Print {
@@ -53,5 +53,24 @@ test "each layer shows what the model finds by keeping every cell" (seed: u64) {
 
     last_events = inspector.finish()
     expect in_any_order(last_events) == in_any_order(expected_events(print, print.layers, overhang))
+  }
+}
+
+// This asks only about the finished print, and not about what was known at each layer.
+test "the cavities are just the spaces that a bath around the finished print can't reach" (
+  seed: u64,
+) {
+  var rng = random.new(seed)
+  for _ in 0..8 {
+    print = random_print(edit rng)
+    var inspector = Inspector(Settings { overhang: 1 }), events = List<Event>()
+    for layer in 0..print.layers {
+      events.append(inspector.push_layer(untidy_runs(print, layer, edit rng)))
+    }
+
+    events.append(inspector.finish())
+    trapped = spaces_through(print, print.layers).filter(space => not is_outside(space))
+    expect in_any_order(events.filter(event => event is :sealed_cavity(_)))
+      == in_any_order(trapped.map(space => Event.sealed_cavity(shape_of(space))))
   }
 }

@@ -24,6 +24,9 @@ fn describe(event: &Event) -> String {
         Event::UnsupportedStart(shape) => format!("FAULT  a piece starts in midair: {}", cells(shape)),
         Event::LoosePiece(shape) => format!("FAULT  a piece never joins the model: {}", cells(shape)),
         Event::PiecesJoined(join) => format!("note   a piece joins another: {}", cells(&join.part)),
+        Event::SealedCavity(shape) => format!("FAULT  a cavity traps resin: {}", cells(shape)),
+        Event::HollowOpened(shape) => format!("note   a hollow opens: {}", cells(shape)),
+        Event::HollowsJoined(join) => format!("note   a hollow joins another: {}", cells(&join.part)),
     }
 }
 

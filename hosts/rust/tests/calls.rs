@@ -20,12 +20,24 @@ fn knight() -> Model {
     model
 }
 
+fn cells_in_ball(radius: i64) -> i64 {
+    let axis = || -radius..=radius;
+    let squares = axis().flat_map(|x| axis().flat_map(move |y| axis().map(move |z| x * x + y * y + z * z)));
+    squares.filter(|&square| square <= radius * radius).count() as i64
+}
+
 #[test]
 fn the_knight_has_just_the_faults_he_was_given() {
     let events = inspect(&knight());
-    let [Event::UnsupportedStart(tip), Event::PiecesJoined(sword)] = &events[..] else { panic!("{events:?}") };
+    let [Event::UnsupportedStart(tip), Event::PiecesJoined(sword), Event::SealedCavity(chest), Event::HollowOpened(head)] =
+        &events[..]
+    else {
+        panic!("{events:?}")
+    };
     assert_eq!((tip.volume, &tip.first), (13, &Cell { layer: 40, y: 28, x: 74 }));
     assert_eq!((sword.part.volume, &sword.part.first, sword.into.layer), (13 * 50, &tip.first, 0));
+    assert_eq!((chest.volume, &chest.first), (cells_in_ball(16), &Cell { layer: 72, y: 30, x: 30 }));
+    assert_eq!(head.first, Cell { layer: 113, y: 30, x: 30 });
 }
 
 #[test]
