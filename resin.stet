@@ -5,6 +5,7 @@ pub module
 
 import ./src/bodies { Bodies, Change }
 import ./src/hollows { Hollows, outside }
+import ./src/necks { Necks }
 import ./src/regions { Regions, solid_regions }
 import ./src/shapes
 import ./src/spans { solid_spans }
@@ -14,12 +15,15 @@ pub type Run = spans.Run
 pub type Cell = shapes.Cell
 pub type Shape = shapes.Shape
 pub type Join = bodies.Join
+pub type Neck = necks.Neck
 
 // What the printer and the resin can manage.
 pub data Settings {
   // How far a new piece may start from the solid of the layer below, in pixels from center to
   // center. At 0 it has to overlap that solid.
   overhang: u32,
+  // How many cells may hang on each cell of a joint's area.
+  max_load: u64,
 }
 
 // Something that a layer has shown.
@@ -30,6 +34,8 @@ pub type Event =
   | loose_piece(Shape)
   // Two pieces became one. It stands on the plate if `into` is in layer 0.
   | pieces_joined(Join)
+  // A fault: with this layer, more hangs on a joint than `max_load` allows.
+  | overloaded_neck(Neck)
   // A fault: this layer has closed a hollow that has no way out, and so traps resin.
   | sealed_cavity(Shape)
   // A hollow that was walled in until this layer now leads outside. The shape is what lies below.
@@ -44,9 +50,12 @@ pub type Inspector {
   solid: Regions = Regions {},
   pieces: Bodies = Bodies(),
   hollows: Hollows = Hollows(),
+  necks: Necks,
 }
 
-export fn Inspector.new(settings: Settings) -> Inspector { Inspector { settings } }
+export fn Inspector.new(settings: Settings) -> Inspector {
+  Inspector { settings, necks: Necks(settings.max_load) }
+}
 
 // Takes the next layer's solid pixels, and returns what that layer shows. The runs may come in any
 // order, and may overlap. Push an empty layer too, as an empty list.
@@ -65,6 +74,7 @@ export fn Inspector.push_layer(edit self, runs: [Run]) -> List<Event> {
     }
   }
 
+  for neck in @necks.advance(solid.shapes, held, @layer) { events.push(:overloaded_neck(neck)) }
   for change in @hollows.advance(solid.spans, @layer) { events.push(hollow_event(change)) }
 
   @solid = solid

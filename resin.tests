@@ -3,8 +3,8 @@ import ./tests/pictures { runs_in }
 
 // Pushes the drawn layers, and returns a line for each event, which begins with the layer that
 // showed it.
-fn inspect(pictures: [Str], overhang: u32 = 0) -> List<Text> {
-  var inspector = Inspector(Settings { overhang }), lines = List<Text>()
+fn inspect(pictures: [Str], overhang: u32 = 0, max_load: u64 = 1000) -> List<Text> {
+  var inspector = Inspector(Settings { overhang, max_load }), lines = List<Text>()
   for layer, picture in pictures {
     for event in inspector.push_layer(runs_in(picture)) { lines.push("{layer}: {describe(event)}") }
   }
@@ -22,6 +22,7 @@ fn describe(event: Event) -> Text {
     :unsupported_start(shape) => "island of {size_and_place(shape)}"
     :loose_piece(shape) => "loose piece of {size_and_place(shape)}"
     :pieces_joined(join) => "piece of {size_and_place(join.part)} joins {place(join.into)}"
+    :overloaded_neck(neck) => "neck of {size_and_place(neck.joint)} carries {neck.load}"
     :sealed_cavity(shape) => "cavity of {size_and_place(shape)}"
     :hollow_opened(shape) => "hollow of {size_and_place(shape)} opens"
     :hollows_joined(join) => "hollow of {size_and_place(join.part)} joins {place(join.into)}"
@@ -52,7 +53,7 @@ test "the overhang is a straight distance, and includes its limit" {
 test "the largest overhang reaches across the largest layer" {
   corner = [Run { y: max_side - 1, start: max_side - 1, end: max_side }]
   for (overhang, count) in [(u32.max_value(), 0), (1_414_213, 0), (1_414_212, 1)] {
-    var inspector = Inspector(Settings { overhang })
+    var inspector = Inspector(Settings { overhang, max_load: 1000 })
     _ = inspector.push_layer(runs_in("#"))
     expect inspector.push_layer(corner).count(event => event is :unsupported_start(_)) == count
   }
@@ -119,8 +120,64 @@ test "a cavity may reach every edge of the largest layer" {
   full = [y, y + 1, y + 2].map(row => Run { y: row, start: 0, end: max_side })
   ends = [Run { y: y + 1, start: 0, end: 1 }, Run { y: y + 1, start: max_side - 1, end: max_side }]
 
-  var inspector = Inspector(Settings { overhang: 0 })
+  var inspector = Inspector(Settings { overhang: 0, max_load: 1000 })
   expect inspector.push_layer(full) == []
   expect inspector.push_layer([full[0], ends[0], ends[1], full[2]]) == []
   expect inspector.push_layer(full).map(describe) == ["cavity of 999998 at 1,999998,1"]
+}
+
+fn necks_in(pictures: [Str], max_load: u64, overhang: u32 = 0) -> List<Text> {
+  inspect(pictures, overhang, max_load).filter(line => line.contains("neck"))
+}
+
+test "a neck may carry its limit, and is reported once for more" {
+  expect necks_in(["###", ".#.", ".#.", "###"], 5) == []
+  expect necks_in(["###", ".#.", ".#.", "###", ".#.", ".#."], 5)
+    == ["4: neck of 1 at 1,0,1 carries 6"]
+}
+
+test "the hold on the plate can be overloaded too" {
+  expect necks_in(["#", "#####"], 5) == ["1: neck of 1 at 0,0,0 carries 6"]
+}
+
+test "a joint is only as wide as the two layers' overlap" {
+  expect necks_in(["#####", "....#####"], 4) == ["1: neck of 1 at 4,0,1 carries 5"]
+  expect necks_in(["#####", ".....#####"], 4, overhang: 1) == ["1: neck of 1 at 5,0,1 carries 5"]
+}
+
+test "two ankles share a load" {
+  expect necks_in(["#####", "#...#", "#####", "#####"], 6) == []
+  expect necks_in(["#####", "#...#", "#####", "#####"], 5) == ["3: neck of 2 at 0,0,1 carries 12"]
+}
+
+test "an ankle and a knee share a load, though they're in different layers" {
+  figure = ["#######", "#...###", "###.###", "###...#", "###.###", "#######", "#######"]
+  expect necks_in(figure, 14) == []
+  expect necks_in(figure, 13) == ["6: neck of 2 at 0,0,1 carries 28"]
+}
+
+test "a thin arm isn't hidden by a thick trunk beside it" {
+  expect necks_in(["#########", "#####...#", "#####.###", "#####.###"], 6)
+    == ["3: neck of 1 at 8,0,1 carries 7"]
+}
+
+test "a trunk carries all its branches, even those that have ended" {
+  expect necks_in(["#####", "..#..", "#####", "#...#", "#....", "#...."], 9)
+    == ["5: neck of 1 at 2,0,1 carries 10"]
+}
+
+test "an island has no neck, but loads the limb that it joins" {
+  expect necks_in(["", "#", "####", "####"], 2) == []
+  expect necks_in(["####", "#.....", "#.####", "#.####", "###"], 13)
+    == ["4: neck of 1 at 0,0,1 carries 14"]
+}
+
+test "a second neck is found after the first" {
+  expect necks_in(["####", "#", "####", "####", "#", "####"], 4)
+    == ["2: neck of 1 at 0,0,1 carries 5", "5: neck of 1 at 0,0,4 carries 5"]
+}
+
+test "the limit may be anything from none to the most" {
+  expect necks_in(["##"], 0) == ["0: neck of 2 at 0,0,0 carries 2"]
+  expect necks_in(["##", "#", "####"], u64.max_value()) == []
 }

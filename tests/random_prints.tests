@@ -45,7 +45,7 @@ test "each layer shows what the model finds by keeping every cell" (seed: u64) {
   var rng = random.new(seed)
   for overhang in 0..4 {
     print = random_print(edit rng)
-    var inspector = Inspector(Settings { overhang: u32(overhang) })
+    var inspector = Inspector(Settings { overhang: u32(overhang), max_load: u64.max_value() })
     for layer in 0..print.layers {
       events = inspector.push_layer(untidy_runs(print, layer, edit rng))
       expect in_any_order(events) == in_any_order(expected_events(print, layer, overhang))
@@ -63,7 +63,7 @@ test "the cavities are just the spaces that a bath around the finished print can
   var rng = random.new(seed)
   for _ in 0..8 {
     print = random_print(edit rng)
-    var inspector = Inspector(Settings { overhang: 1 }), events = List<Event>()
+    var inspector = Inspector(Settings { overhang: 1, max_load: 3 }), events = List<Event>()
     for layer in 0..print.layers {
       events.append(inspector.push_layer(untidy_runs(print, layer, edit rng)))
     }

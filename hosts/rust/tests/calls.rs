@@ -1,8 +1,9 @@
 //! What a caller in Rust sees.
 use slicer::Model;
+use std::collections::HashSet;
 use stet_resin::{Cell, Event, Inspector, Run, Settings};
 
-const SETTINGS: Settings = Settings { overhang: 2 };
+const SETTINGS: Settings = Settings { overhang: 2, max_load: 2000 };
 
 fn inspect(model: &Model) -> Vec<Event> {
     let mut inspector = Inspector::new(&SETTINGS).unwrap();
@@ -20,6 +21,10 @@ fn knight() -> Model {
     model
 }
 
+fn cells_in(runs: &[Run]) -> i64 {
+    runs.iter().flat_map(|run| (run.start..run.end).map(|x| (x, run.y))).collect::<HashSet<_>>().len() as i64
+}
+
 fn cells_in_ball(radius: i64) -> i64 {
     let axis = || -radius..=radius;
     let squares = axis().flat_map(|x| axis().flat_map(move |y| axis().map(move |z| x * x + y * y + z * z)));
@@ -29,13 +34,19 @@ fn cells_in_ball(radius: i64) -> i64 {
 #[test]
 fn the_knight_has_just_the_faults_he_was_given() {
     let events = inspect(&knight());
-    let [Event::UnsupportedStart(tip), Event::PiecesJoined(sword), Event::SealedCavity(chest), Event::HollowOpened(head)] =
+    let [Event::UnsupportedStart(tip), Event::PiecesJoined(sword), Event::SealedCavity(chest), Event::OverloadedNeck(ankles), Event::HollowOpened(head)] =
         &events[..]
     else {
         panic!("{events:?}")
     };
     assert_eq!((tip.volume, &tip.first), (13, &Cell { layer: 40, y: 28, x: 74 }));
     assert_eq!((sword.part.volume, &sword.part.first, sword.into.layer), (13 * 50, &tip.first, 0));
+    assert_eq!((ankles.joint.volume, ankles.joint.low.layer, ankles.joint.high.layer), (2 * 13, 4, 4));
+    let mut loads = (4..132).scan(0, |load, layer| {
+        *load += cells_in(&knight().slice(layer));
+        Some(*load)
+    });
+    assert_eq!(loads.find(|&load| load > 2 * 13 * 2000), Some(ankles.load));
     assert_eq!((chest.volume, &chest.first), (cells_in_ball(16), &Cell { layer: 72, y: 30, x: 30 }));
     assert_eq!(head.first, Cell { layer: 113, y: 30, x: 30 });
 }

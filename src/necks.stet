@@ -1,0 +1,192 @@
+// Finds joints that have too much hanging on them, without keeping the layers that they're in.
+//
+// Cut the print under any layer, and what's above falls into parts, each holding some of the latest
+// layer's regions. The lower the cut, the fewer and larger the parts, so they form a tree whose
+// leaves are those regions. A limb of that tree is a stretch of layers where every cut frees the
+// same regions. Whatever is printed later loads all of a limb's cuts alike, so only the weakest is
+// kept. Limbs fork, or else they're merged, so there are fewer than two for each region.
+//
+// When a new region rests on two limbs, they share the load from then on. Their paths to the root
+// are zipped together, and the weakest cuts of the two sides are added, even if they're in
+// different layers. So a figure with one thin ankle and one thin knee is judged by those two.
+
+import graph { UnionFind }
+import ./shapes { Shape, combined }
+import ./support { Support }
+
+// A joint, and what hangs on it.
+pub data Neck {
+  // The cells just above the joint, so its volume is the joint's area. It may be in several places
+  // that share the load, such as two ankles.
+  joint: Shape,
+  // How many cells nothing else holds, with the joint's own. Later layers may add more.
+  load: Int,
+}
+
+// A piece that's floating hangs on no joint at all.
+data Cut { joint: Shape?, load: Int }
+
+data Limb {
+  // The highest layer that the limb's cuts are under. They go down to just above its parent's.
+  top: Int,
+  parent: Size?,
+  // It's none once it has been reported. The limb then counts as mended, and isn't reported again.
+  weakest: Cut?,
+}
+
+pub type Necks {
+  max_load: u64,
+  // In order of `top`, so a parent is before its children. The latest layer's regions are the last.
+  limbs: List<Limb> = [],
+  first_leaf: Size = 0,
+}
+
+pub fn Necks.new(max_load: u64) -> Necks { Necks { max_load } }
+
+// Adds the next layer's regions, and returns the necks that they overload.
+pub fn Necks.advance(edit self, regions: [Shape], held: Support, layer: Int) -> List<Neck> {
+  var fused = UnionFind(), seats = List<Size?>.filled(regions.size, none)
+  for link in held.links {
+    leaf = @first_leaf + link.below
+    if seats[link.above] is some(seat) {
+      zip(edit @limbs, edit fused, seat, leaf)
+    } else {
+      seats[link.above] = leaf
+    }
+  }
+
+  for edit limb in @limbs { limb.parent = limb.parent.map(parent => fused.find(parent)) }
+  for region, seat in seats {
+    parent = seat.map(leaf => fused.find(leaf))
+    @limbs.push(Limb { top: layer, parent, weakest: Cut { joint: held.joints[region], load: 0 } })
+  }
+
+  growth = add_loads(edit @limbs, regions)
+  @limbs = pruned(@limbs, growth, @max_load)
+  @first_leaf = @limbs.size - regions.size
+
+  var necks = List<Neck>()
+  for edit limb in @limbs {
+    if limb.weakest is some(cut) and overloaded_neck(cut, @max_load) is some(neck) {
+      necks.push(neck)
+      limb.weakest = none
+    }
+  }
+
+  necks
+}
+
+// Makes one path of the paths from two leaves, down to where they already meet. Limbs with the same
+// top become one, and `fused` says which is left.
+fn zip(edit limbs: [Limb], edit fused: UnionFind, left_leaf: Size, right_leaf: Size) {
+  var left: Size? = fused.find(left_leaf), right: Size? = fused.find(right_leaf)
+  var left_cut: Cut? = none, right_cut: Cut? = none, child: Size? = none
+  while left != right {
+    // A root's cuts go all the way down, so a side that has run out keeps its last cut.
+    top = max(top_of(limbs, left), top_of(limbs, right))
+    from_left = step_down(limbs, edit fused, top, edit left, edit left_cut)
+    from_right = step_down(limbs, edit fused, top, edit right, edit right_cut)
+    if from_left is some(a) and from_right is some(b) { _ = fused.union(a, b) }
+
+    limb = fused.find(from_left else from_right else panic("one side has that top"))
+    limbs[limb].weakest = side_by_side(left_cut, right_cut)
+    if child is some(above) { limbs[above].parent = limb }
+    child = limb
+  }
+
+  if child is some(above) { limbs[above].parent = left }
+}
+
+fn top_of(limbs: [Limb], at: Size?) -> Int {
+  if at is some(limb) { limbs[limb].top } else { -1 }
+}
+
+// If a path's next limb has this top, takes its cut, moves on to its parent, and returns it.
+fn step_down(
+  limbs: [Limb],
+  edit fused: UnionFind,
+  top: Int,
+  edit next: Size?,
+  edit cut: Cut?,
+) -> Size? {
+  limb = try next
+  if limbs[limb].top != top { return none }
+  cut = limbs[limb].weakest
+  next = limbs[limb].parent.map(parent => fused.find(parent))
+  limb
+}
+
+// Two cuts that have to give way together. A mended one never does.
+fn side_by_side(left: Cut?, right: Cut?) -> Cut? {
+  (a, b) = (try left, try right)
+  joint = if a.joint is some(one) and b.joint is some(other) {
+    some(combined(one, other))
+  } else {
+    a.joint else b.joint
+  }
+
+  Cut { joint, load: a.load + b.load }
+}
+
+// What the latest layer added to a limb. One that gained no cells has ended.
+data Growth { cells: Int = 0, live_children: Int = 0 }
+
+// Hangs each of the regions, whose leaves are the last limbs, on every limb under it.
+fn add_loads(edit limbs: [Limb], regions: [Shape]) -> List<Growth> {
+  var growth = List.filled(limbs.size - regions.size, Growth {})
+  for region in regions { growth.push(Growth { cells: region.volume }) }
+
+  for i in reverse 0..limbs.size {
+    cells = growth[i].cells
+    if cells == 0 { continue }
+    if edit limbs[i].weakest is some(cut) { cut.load += cells }
+    if limbs[i].parent is some(parent) {
+      growth[parent].cells += cells
+      growth[parent].live_children += 1
+    }
+  }
+
+  growth
+}
+
+// Drops the limbs that have ended, and merges each that no longer forks into its child.
+fn pruned(take limbs: List<Limb>, growth: [Growth], max_load: u64) -> List<Limb> {
+  var kept = List<Limb>(), new_indexes = List<Size>.filled(limbs.size, 0)
+  for i in 0..limbs.size {
+    if growth[i].cells == 0 { continue }
+    if limbs[i].parent is some(parent) {
+      if growth[parent].live_children == 1 {
+        limbs[i].weakest = weaker(limbs[parent].weakest, limbs[i].weakest, max_load)
+        limbs[i].parent = limbs[parent].parent
+      } else {
+        limbs[i].parent = new_indexes[parent]
+      }
+    }
+
+    if growth[i].live_children != 1 {
+      new_indexes[i] = kept.size
+      kept.push(limbs[i])
+    }
+  }
+
+  kept
+}
+
+// The cut that will give way first, or the lower one if they tie.
+fn weaker(lower: Cut?, upper: Cut?, max_load: u64) -> Cut? {
+  a = lower else return upper
+  b = upper else return lower
+  if spare_load(b, max_load) < spare_load(a, max_load) { b } else { a }
+}
+
+// How many more cells the cut can carry.
+fn spare_load(cut: Cut, max_load: u64) -> i128 {
+  area = cut.joint?.volume else 0
+  i128(max_load) * area - cut.load
+}
+
+// A floating piece has no neck to blame, and was reported when it started.
+fn overloaded_neck(cut: Cut, max_load: u64) -> Neck? {
+  joint = try cut.joint
+  if spare_load(cut, max_load) < 0 { Neck { joint, load: cut.load } } else { none }
+}
