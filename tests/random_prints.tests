@@ -1,42 +1,14 @@
 // Compares the library with the plain model, on small prints of every density.
 
 import random { Rng }
-import resin { Cell, Event, Inspector, Run, Settings }
+import resin { Event, Inspector, Settings }
 import ./model { Print, expected_events, is_outside, shape_of, spaces_through }
+import ./prints { random_print, untidy_runs }
 
-// Each cell may copy the one below, which makes pillars and shafts as well as noise.
-fn random_print(edit rng: Rng) -> Print {
-  var print = Print { side: 3 + rng.below(5), layers: 2 + rng.below(7), solid: Set() }
-  density = 0.1 + 0.8 * rng.float()
-  steadiness = 0.8 * rng.float()
-  for layer in 0..print.layers {
-    for y in 0..print.side {
-      for x in 0..print.side {
-        is_solid = if layer > 0 and rng.chance(steadiness) {
-          print.solid.has(Cell { layer: layer - 1, y, x })
-        } else {
-          rng.chance(density)
-        }
-
-        if is_solid { print.solid.add(Cell { layer, y, x }) }
-      }
-    }
-  }
-
-  print
-}
-
-// The layer's pixels as runs of any length, which overlap and come in any order.
-fn untidy_runs(print: Print, layer: Int, edit rng: Rng) -> List<Run> {
-  var runs = List<Run>()
-  for cell in print.solid_in(layer) {
-    var end = cell.x + 1
-    while print.solid.has(Cell { ..cell, x: end }) and rng.chance(0.5) { end += 1 }
-    runs.push(Run { y: u32(cell.y), start: u32(cell.x), end: u32(end) })
-  }
-
-  rng.shuffle(edit runs)
-  runs
+fn square_print(edit rng: Rng) -> Print {
+  side = 3 + rng.below(5)
+  layers = 2 + rng.below(7)
+  random_print(edit rng, columns: side, rows: side, layers)
 }
 
 fn in_any_order(events: [Event]) -> List<Text> { events.map(event => "{event}").sorted() }
@@ -44,7 +16,7 @@ fn in_any_order(events: [Event]) -> List<Text> { events.map(event => "{event}").
 test "each layer shows what the model finds by keeping every cell" (seed: u64) {
   var rng = random.new(seed)
   for overhang in 0..4 {
-    print = random_print(edit rng)
+    print = square_print(edit rng)
     var inspector = Inspector(Settings { overhang: u32(overhang), max_load: u64.max_value() })
     for layer in 0..print.layers {
       events = inspector.push_layer(untidy_runs(print, layer, edit rng))
@@ -62,7 +34,7 @@ test "the cavities are just the spaces that a bath around the finished print can
 ) {
   var rng = random.new(seed)
   for _ in 0..8 {
-    print = random_print(edit rng)
+    print = square_print(edit rng)
     var inspector = Inspector(Settings { overhang: 1, max_load: 3 }), events = List<Event>()
     for layer in 0..print.layers {
       events.append(inspector.push_layer(untidy_runs(print, layer, edit rng)))
