@@ -1,0 +1,46 @@
+//! Times the inspector on a full plate of miniatures, and on prints that are made to be hard.
+use slicer::Model;
+use std::time::{Duration, Instant};
+use stet_resin::{Inspector, Run, Settings};
+
+fn main() {
+    // A 12K printer has 11,520 by 5,120 pixels.
+    let mut plate = Model::default();
+    for row in 0..4 {
+        for column in 0..7 {
+            plate.add_knight([column * 1600, row * 1200], 20);
+        }
+    }
+    time("28 knights on a 12K plate", plate.layer_count(), |layer| plate.slice(layer));
+
+    time("checkers", 20, |layer| pixels(1000, 1000, |x, y| (x + y + layer) % 2 == 0));
+    time("noise", 50, |layer| pixels(1000, 1000, |x, y| scramble(x + 1000 * (y + 1000 * layer)) % 3 == 0));
+
+    // Each layer parts one more tooth from the spine, and the last joins them all again.
+    time("a comb of 5,000 teeth", 5001, |layer| pixels(10_000, 1, |x, _| layer == 5000 || x % 2 == 0 || x > 2 * layer));
+}
+
+fn time(name: &str, layers: i64, slice: impl Fn(i64) -> Vec<Run>) {
+    let mut inspector = Inspector::new(&Settings { overhang: 2, max_load: 40_000 }).unwrap();
+    let (mut run_count, mut event_count, mut spent) = (0, 0, Duration::ZERO);
+    for layer in 0..layers {
+        let runs = slice(layer);
+        let start = Instant::now();
+        event_count += inspector.push_layer(&runs).unwrap().len();
+        spent += start.elapsed();
+        run_count += runs.len();
+    }
+    event_count += inspector.finish().unwrap().len();
+    let each = spent.as_nanos() / run_count as u128;
+    println!("{name}: {layers} layers, {run_count} runs, {event_count} events, {spent:.1?}, {each} ns a run");
+}
+
+fn pixels(columns: u32, rows: u32, is_solid: impl Fn(i64, i64) -> bool) -> Vec<Run> {
+    let all = (0..rows).flat_map(|y| (0..columns).map(move |x| Run { y, start: x, end: x + 1 }));
+    all.filter(|run| is_solid(run.start.into(), run.y.into())).collect()
+}
+
+fn scramble(n: i64) -> u64 {
+    let mixed = (n as u64).wrapping_mul(0x9e37_79b9_7f4a_7c15);
+    (mixed ^ mixed >> 32).wrapping_mul(0xbf58_476d_1ce4_e5b9) >> 32
+}
