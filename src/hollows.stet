@@ -5,7 +5,7 @@ import graph { UnionFind }
 import ./bodies { Bodies, Change }
 import ./regions { Link, Regions, add_link, add_to, numbered }
 import ./shapes { Cell, Shape, span_shape }
-import ./spans { Span, each_overlap, gaps_around, row_of, row_stride }
+import ./spans { Span, each_overlap, gaps_around, is_tidy, row_of, row_stride }
 
 // The outside begins under the print. That's before any hollow, so it lives on in every join.
 pub const outside = Cell { layer: -1, y: 0, x: 0 }
@@ -24,6 +24,8 @@ pub fn Hollows.new() -> Hollows {
 
 // Adds the space around the next layer's solid.
 pub fn Hollows.advance(edit self, solid: [Span], layer: Int) -> List<Change> {
+  proved require is_tidy(solid)
+
   above = empty_regions(solid, layer)
   var links = List<Link>()
   each_overlap(@latest.spans, above.spans, 0, (i, j, _) => {
@@ -37,6 +39,8 @@ pub fn Hollows.advance(edit self, solid: [Span], layer: Int) -> List<Change> {
 
 // Region 0 is the outside, and the rest are holes that have solid all around them.
 fn empty_regions(solid: [Span], layer: Int) -> Regions {
+  proved require is_tidy(solid)
+
   gaps = gaps_around(solid)
   var sets = UnionFind()
   each_overlap(gaps, gaps, row_stride, (i, j, _) => { _ = sets.union(i, j) })

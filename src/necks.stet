@@ -45,6 +45,8 @@ pub fn Necks.new(max_load: u64) -> Necks { Necks { max_load } }
 
 // Adds the next layer's regions, and returns the necks that they overload.
 pub fn Necks.advance(edit self, regions: [Shape], held: Support, layer: Int) -> List<Neck> {
+  claim every neck in result { neck.load > @max_load * neck.joint.volume }
+
   var fused = UnionFind(), seats = List<Size?>.filled(regions.size, none)
   for link in held.links {
     leaf = @first_leaf + link.below

@@ -22,6 +22,8 @@ pub fn add_link(edit links: List<Link>, link: Link) {
 }
 
 pub fn solid_regions(take spans: List<Span>, layer: Int) -> Regions {
+  claim result.spans == old spans
+
   var sets = UnionFind()
   each_overlap(spans, spans, row_stride, (i, j, _) => { _ = sets.union(i, j) })
 

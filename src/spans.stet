@@ -17,8 +17,34 @@ pub fn position(x: Int, y: Int) -> Int { y * row_stride + x }
 pub fn column_of(at: Int) -> Int { at.floor_mod(row_stride) }
 pub fn row_of(at: Int) -> Int { at.floor_div(row_stride) }
 
+pub spec fn covers(spans: [Span], at: Int) -> Bool {
+  any i in 0..spans.size { spans[i].start <= at < spans[i].end }
+}
+
+// No span is empty, and each ends before any later one starts.
+pub spec fn is_tidy(spans: [Span]) -> Bool {
+  every i in 0..spans.size {
+    spans[i].start < spans[i].end and every j in i + 1..spans.size { spans[i].end < spans[j].start }
+  }
+}
+
+pub spec fn in_one_row(span: Span) -> Bool {
+  0 <= span.start <= span.end <= span.start / row_stride * row_stride + max_side
+}
+
+pub spec fn is_solid_layer(spans: [Span]) -> Bool {
+  is_tidy(spans) and every span in spans { in_one_row(span) }
+}
+
 // Returns the runs' pixels as spans that are in order, and of which no two touch.
 pub fn solid_spans(runs: [Run]) -> List<Span> {
+  claim is_solid_layer(result)
+  claim every at: Int {
+    covers(result, at) == any run in runs {
+      run.y * row_stride + run.start <= at < run.y * row_stride + run.end
+    }
+  }
+
   var spans =
     runs.map(run => Span { start: position(run.start, run.y), end: position(run.end, run.y) })
 
@@ -27,8 +53,18 @@ pub fn solid_spans(runs: [Run]) -> List<Span> {
   merged(spans)
 }
 
+spec fn starts_rise(spans: [Span]) -> Bool {
+  every i in 0..spans.size {
+    every j in i..spans.size { spans[i].start <= spans[j].start }
+  }
+}
+
 fn is_in_order(spans: [Span]) -> Bool {
+  claim if result { starts_rise(spans) }
+
   for i in 1..spans.size {
+    invariant starts_rise(spans[..min(i, spans.size)])
+
     if spans[i - 1].start > spans[i].start { return false }
   }
 
@@ -37,8 +73,17 @@ fn is_in_order(spans: [Span]) -> Bool {
 
 // Drops the empty spans, and makes one of any that overlap or meet.
 fn merged(sorted: [Span]) -> List<Span> {
+  proved require starts_rise(sorted), every span in sorted { in_one_row(span) }
+  claim is_solid_layer(result)
+  claim every at: Int { covers(result, at) == covers(sorted, at) }
+
   var out = List<Span>()
-  for span in sorted {
+  for done, span in sorted {
+    invariant is_solid_layer(out)
+    invariant out.size == 0
+      or every j in done..sorted.size { out[out.size - 1].start <= sorted[j].start }
+    invariant every at: Int { covers(out, at) == covers(sorted[..done], at) }
+
     if span.start >= span.end { continue }
     if out.size > 0 and span.start <= out[out.size - 1].end {
       out[out.size - 1].end = max(out[out.size - 1].end, span.end)
@@ -54,8 +99,22 @@ fn merged(sorted: [Span]) -> List<Span> {
 // the row after the last. All the empty space from one row's last solid to the next solid is one
 // gap.
 pub fn gaps_around(solid: [Span]) -> List<Span> {
+  proved require is_tidy(solid)
+  claim every at in -row_stride..(max_side + 1) * row_stride {
+    covers(result, at) != covers(solid, at)
+  }
+
   var gaps = List<Span>(), start = position(0, -1)
-  for span in solid {
+  for done, span in solid {
+    invariant gaps.size == done
+      and start == if done == 0 { -row_stride } else { solid[done - 1].end }
+    invariant every i in 0..done {
+      gaps[i].end == solid[i].start
+        and gaps[i].start == if i == 0 { -row_stride } else { solid[i - 1].end }
+    }
+
+    invariant every at in -row_stride..start { covers(gaps, at) or covers(solid, at) }
+
     gaps.push(Span { start, end: span.start })
     start = span.end
   }
