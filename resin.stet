@@ -8,8 +8,8 @@ import ./src/hollows { Hollows, outside }
 import ./src/necks { Necks }
 import ./src/regions { Regions, solid_regions }
 import ./src/shapes
-import ./src/spans { solid_spans }
-import ./src/support { find_support }
+import ./src/spans { is_solid_layer, solid_spans }
+import ./src/support { find_support, is_supported }
 
 pub type Run = spans.Run
 pub type Cell = shapes.Cell
@@ -52,6 +52,7 @@ pub type Inspector {
   hollows: Hollows = Hollows(),
   necks: Necks,
 }
+  claim is_solid_layer(@solid.spans)
 
 export fn Inspector.new(settings: Settings) -> Inspector {
   Inspector { settings, necks: Necks(settings.max_load) }
@@ -60,6 +61,23 @@ export fn Inspector.new(settings: Settings) -> Inspector {
 // Takes the next layer's solid pixels, and returns what that layer shows. The runs may come in any
 // order, and may overlap. Push an empty layer too, as an empty list.
 export fn Inspector.push_layer(edit self, runs: [Run]) -> List<Event> {
+  // A region that has no support is reported, and nothing else is called unsupported.
+  spec is_first = old @layer == 0
+  claim every region, shape in @solid.shapes {
+    is_first
+      or is_supported(region, @solid, old @solid.spans, @settings.overhang)
+      or result.has(:unsupported_start(shape))
+  }
+
+  claim every event in result {
+    if event is :unsupported_start(shape) {
+      not is_first and any region in 0..@solid.shapes.size {
+        @solid.shapes[region] == shape
+          and not is_supported(region, @solid, old @solid.spans, @settings.overhang)
+      }
+    }
+  }
+
   var events = List<Event>()
   solid = solid_regions(solid_spans(runs), @layer)
   held = find_support(@solid, solid, @layer, @settings.overhang)

@@ -1,0 +1,178 @@
+// Finds the nearest solid pixel in the layer below, within the overhang.
+
+import ./spans { Span, column_of, in_one_row, is_solid_layer, position, row_of, row_stride }
+
+spec fn squared_distance(a: Int, b: Int) -> Int {
+  across = b % row_stride - a % row_stride
+  down = b / row_stride - a / row_stride
+  across * across + down * down
+}
+
+// Some pixel of the span is within the overhang of some pixel below.
+pub spec fn is_in_reach(span: Span, below: [Span], overhang: Int) -> Bool {
+  any i in 0..below.size {
+    any from in span.start..span.end {
+      any to in below[i].start..below[i].end { squared_distance(from, to) <= overhang * overhang }
+    }
+  }
+}
+
+// The step from a pixel to one in the layer below, which lies in the span at `span_index`.
+pub data Reach { squared_length: Int, from: Int, to: Int, span_index: Size }
+
+// Ties go by position, so that the answer doesn't depend on the order of the search.
+pub fn shorter(so_far: Reach?, other: Reach) -> Reach {
+  best = so_far else return other
+  is_shorter =
+    (other.squared_length, other.to, other.from) < (best.squared_length, best.to, best.from)
+  if is_shorter { other } else { best }
+}
+
+// Returns the shortest step from the span to the solid below, if there's one within the overhang.
+pub fn shortest_reach(span: Span, below: [Span], overhang: u32) -> Reach? {
+  proved require is_solid_layer(below), in_one_row(span), span.start < span.end
+  claim (result is not none) == is_in_reach(span, below, overhang)
+
+  x = column_of(span.start)
+  y = row_of(span.start)
+
+  var best: Reach? = none, row = y - overhang
+  while row <= y + overhang {
+    invariant if best is some(reach) {
+      reach.span_index < below.size
+        and reach.squared_length == squared_gap(span, below[reach.span_index])
+    }
+
+    invariant every i in 0..below.size {
+      if y - overhang <= below[i].start / row_stride < row {
+        best is some(reach) and reach.squared_length <= squared_gap(span, below[i])
+      }
+    }
+
+    // In each row, the nearest span is either the last to end before x, or the next.
+    next = below.partition_point(other => other.end <= position(x, row))
+    prove every i in 0..next {
+      if below[i].start / row_stride >= row {
+        squared_gap(span, below[next - 1]) <= squared_gap(span, below[i])
+      }
+    }
+
+    prove every i in next..below.size {
+      if below[i].start / row_stride == row {
+        squared_gap(span, below[next]) <= squared_gap(span, below[i])
+      }
+    }
+
+    if next > 0 { best = shorter(best, reach_to(span, below, next - 1)) }
+    if next == below.size { break }
+    best = shorter(best, reach_to(span, below, next))
+
+    // Empty rows are skipped, so that a huge overhang doesn't take long.
+    row = max(row + 1, row_of(below[next].start))
+  }
+
+  prove is_in_reach(span, below, overhang)
+      == any i in 0..below.size { squared_gap(span, below[i]) <= Int(overhang) * overhang } by {
+    reach_by_gaps(span, below, overhang)
+  }
+
+  reach = try best
+  if reach.squared_length <= i128(overhang) * overhang { reach } else { none }
+}
+
+fn reach_to(span: Span, below: [Span], span_index: Size) -> Reach {
+  proved require span_index < below.size,
+    is_solid_layer(below),
+    in_one_row(span),
+    span.start < span.end
+  claim result.span_index == span_index
+    and result.squared_length == squared_gap(span, below[span_index])
+
+  target = below[span_index]
+  from_x = column_of(target.start).clamp(column_of(span.start), column_of(span.end - 1))
+  to_x = from_x.clamp(column_of(target.start), column_of(target.end - 1))
+  (from_y, to_y) = (row_of(span.start), row_of(target.start))
+  prove columns_apart(span, target) == max(to_x - from_x, from_x - to_x)
+  proof squares_rise(columns_apart(span, target), to_x - from_x)
+  Reach {
+    squared_length: (to_x - from_x) * (to_x - from_x) + (to_y - from_y) * (to_y - from_y),
+    from: position(from_x, from_y),
+    to: position(to_x, to_y),
+    span_index,
+  }
+}
+
+// The squared distance between the nearest pixels of two spans.
+spec fn squared_gap(a: Span, b: Span) -> Int {
+  down = b.start / row_stride - a.start / row_stride
+  columns_apart(a, b) * columns_apart(a, b) + down * down
+}
+
+spec fn columns_apart(a: Span, b: Span) -> Int {
+  to_the_right = b.start % row_stride - (a.end - 1) % row_stride
+  to_the_left = a.start % row_stride - (b.end - 1) % row_stride
+  max(0, max(to_the_right, to_the_left))
+}
+
+proof fn no_pair_is_nearer(a: Span, b: Span, from: Int, to: Int) {
+  require in_one_row(a), in_one_row(b), a.start <= from < a.end, b.start <= to < b.end
+  claim squared_gap(a, b) <= squared_distance(from, to)
+
+  across = to % row_stride - from % row_stride
+  prove from / row_stride == a.start / row_stride and to / row_stride == b.start / row_stride
+  prove 0 <= columns_apart(a, b) <= max(across, -across)
+  squares_rise(columns_apart(a, b), across)
+}
+
+proof fn squares_rise(a: Int, b: Int) {
+  require 0 <= a <= max(b, -b)
+  claim a * a <= b * b
+  claim if a == max(b, -b) { a * a == b * b }
+}
+
+proof fn gap_is_least(a: Span, b: Span) {
+  require in_one_row(a), in_one_row(b), a.start < a.end, b.start < b.end
+  claim every from in a.start..a.end {
+    every to in b.start..b.end { squared_gap(a, b) <= squared_distance(from, to) }
+  }
+
+  claim any from in a.start..a.end {
+    any to in b.start..b.end { squared_gap(a, b) == squared_distance(from, to) }
+  }
+
+  prove every from in a.start..a.end {
+    every to in b.start..b.end { squared_gap(a, b) <= squared_distance(from, to) }
+  } by {
+    no_pair_is_nearer(a, b, from, to)
+  }
+
+  shift = (b.start / row_stride - a.start / row_stride) * row_stride
+  near_a = max(a.start, min(a.end - 1, b.start - shift))
+  near_b = max(b.start, min(b.end - 1, near_a + shift))
+  across = near_b % row_stride - near_a % row_stride
+  prove near_a / row_stride == a.start / row_stride and near_b / row_stride == b.start / row_stride
+  prove columns_apart(a, b) == max(across, -across)
+  squares_rise(columns_apart(a, b), across)
+  prove squared_gap(a, b) == squared_distance(near_a, near_b)
+}
+
+proof fn reach_by_gaps(span: Span, below: [Span], overhang: Int) {
+  require is_solid_layer(below), in_one_row(span), span.start < span.end
+  claim is_in_reach(span, below, overhang)
+    == any i in 0..below.size { squared_gap(span, below[i]) <= overhang * overhang }
+
+  prove every i in 0..below.size {
+    (squared_gap(span, below[i]) <= overhang * overhang) == any from in span.start..span.end {
+      any to in below[i].start..below[i].end { squared_distance(from, to) <= overhang * overhang }
+    }
+  } by {
+    gap_is_least(span, below[i])
+  }
+}
+
+pub proof fn overlap_is_in_reach(span: Span, below: [Span], i: Size, shared: Int, overhang: Int) {
+  require i < below.size, span.start <= shared < span.end, below[i].start <= shared < below[i].end
+  claim is_in_reach(span, below, overhang)
+
+  prove squared_distance(shared, shared) == 0
+}
