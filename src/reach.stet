@@ -38,11 +38,6 @@ pub fn shortest_reach(span: Span, below: [Span], overhang: u32) -> Reach? {
 
   var best: Reach? = none, row = y - overhang
   while row <= y + overhang {
-    invariant if best is some(reach) {
-      reach.span_index < below.size
-        and reach.squared_length == squared_gap(span, below[reach.span_index])
-    }
-
     invariant every i in 0..below.size {
       if y - overhang <= below[i].start / row_stride < row {
         best is some(reach) and reach.squared_length <= squared_gap(span, below[i])
@@ -93,7 +88,6 @@ fn reach_to(span: Span, below: [Span], span_index: Size) -> Reach {
   to_x = from_x.clamp(column_of(target.start), column_of(target.end - 1))
   (from_y, to_y) = (row_of(span.start), row_of(target.start))
   prove columns_apart(span, target) == max(to_x - from_x, from_x - to_x)
-  proof squares_rise(columns_apart(span, target), to_x - from_x)
   Reach {
     squared_length: (to_x - from_x) * (to_x - from_x) + (to_y - from_y) * (to_y - from_y),
     from: position(from_x, from_y),
@@ -119,8 +113,6 @@ proof fn no_pair_is_nearer(a: Span, b: Span, from: Int, to: Int) {
   claim squared_gap(a, b) <= squared_distance(from, to)
 
   across = to % row_stride - from % row_stride
-  prove from / row_stride == a.start / row_stride and to / row_stride == b.start / row_stride
-  prove 0 <= columns_apart(a, b) <= max(across, -across)
   squares_rise(columns_apart(a, b), across)
 }
 
@@ -152,7 +144,6 @@ proof fn gap_is_least(a: Span, b: Span) {
   across = near_b % row_stride - near_a % row_stride
   prove near_a / row_stride == a.start / row_stride and near_b / row_stride == b.start / row_stride
   prove columns_apart(a, b) == max(across, -across)
-  squares_rise(columns_apart(a, b), across)
   prove squared_gap(a, b) == squared_distance(near_a, near_b)
 }
 

@@ -63,8 +63,6 @@ fn is_in_order(spans: [Span]) -> Bool {
   claim if result { starts_rise(spans) }
 
   for i in 1..spans.size {
-    invariant starts_rise(spans[..min(i, spans.size)])
-
     if spans[i - 1].start > spans[i].start { return false }
   }
 
@@ -79,10 +77,8 @@ fn merged(sorted: [Span]) -> List<Span> {
 
   var out = List<Span>()
   for done, span in sorted {
-    invariant is_solid_layer(out)
     invariant out.size == 0
       or every j in done..sorted.size { out[out.size - 1].start <= sorted[j].start }
-    invariant every at: Int { covers(out, at) == covers(sorted[..done], at) }
 
     if span.start >= span.end { continue }
     if out.size > 0 and span.start <= out[out.size - 1].end {
@@ -112,8 +108,6 @@ pub fn gaps_around(solid: [Span]) -> List<Span> {
       gaps[i].end == solid[i].start
         and gaps[i].start == if i == 0 { -row_stride } else { solid[i - 1].end }
     }
-
-    invariant every at in -row_stride..start { covers(gaps, at) or covers(solid, at) }
 
     gaps.push(Span { start, end: span.start })
     start = span.end

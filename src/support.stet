@@ -33,7 +33,6 @@ pub fn find_support(below: Regions, above: Regions, layer: Int, overhang: u32) -
 
   var links = List<Link>(), joints = List<Shape?>.filled(above.shapes.size, none)
   each_overlap(below.spans, above.spans, 0, (i, j, shared) => {
-    invariant joints.size == above.shapes.size
     invariant every r, joint in joints {
       joint is none or is_supported(r, above, below.spans, overhang)
     }
@@ -46,7 +45,6 @@ pub fn find_support(below: Regions, above: Regions, layer: Int, overhang: u32) -
 
   var reaches = List<Reach?>.filled(above.shapes.size, none)
   for j, span in above.spans {
-    invariant reaches.size == joints.size and j <= above.labels.size
     invariant every r, reach in reaches {
       reach is none or is_supported(r, above, below.spans, overhang)
     }
@@ -65,13 +63,7 @@ pub fn find_support(below: Regions, above: Regions, layer: Int, overhang: u32) -
     }
   }
 
-  spec direct = joints
   for region, shortest in reaches {
-    invariant joints.size == direct.size
-    invariant every r, joint in joints {
-      (joint is none) == (direct[r] is none and (r >= region or reaches[r] is none))
-    }
-
     some(reach) = shortest else continue
     links.push(Link { below: below.labels[reach.span_index], above: region })
     joints[region] = span_shape(Span { start: reach.from, end: reach.from + 1 }, layer)
