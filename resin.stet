@@ -8,7 +8,7 @@ import ./src/hollows { Hollows, outside }
 import ./src/necks { Necks }
 import ./src/regions { Regions, solid_regions }
 import ./src/shapes
-import ./src/spans { is_solid_layer, solid_spans }
+import ./src/spans { covers, is_solid_layer, row_stride, solid_spans }
 import ./src/support { find_support, is_supported }
 
 pub type Run = spans.Run
@@ -55,12 +55,22 @@ pub type Inspector {
   claim is_solid_layer(@solid.spans)
 
 export fn Inspector.new(settings: Settings) -> Inspector {
+  claim result.settings == settings and result.layer == 0
+
   Inspector { settings, necks: Necks(settings.max_load) }
 }
 
 // Takes the next layer's solid pixels, and returns what that layer shows. The runs may come in any
 // order, and may overlap. Push an empty layer too, as an empty list.
 export fn Inspector.push_layer(edit self, runs: [Run]) -> List<Event> {
+  // The layer that's judged, and kept for the next call, is the one that was pushed.
+  claim @layer == old @layer + 1 and @settings == old @settings
+  claim every at: Int {
+    covers(@solid.spans, at) == any run in runs {
+      run.y * row_stride + run.start <= at < run.y * row_stride + run.end
+    }
+  }
+
   // A region that has no support is reported, and nothing else is called unsupported.
   spec is_first = old @layer == 0
   claim every region, shape in @solid.shapes {
