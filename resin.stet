@@ -43,6 +43,16 @@ pub type Event =
   // Two hollows became one, which is still walled in.
   | hollows_joined(Join)
 
+// A layer's events come in the order of their stages.
+spec fn stage_of(event: Event) -> Int {
+  match event {
+    :unsupported_start(_) => 0
+    :loose_piece(_) | :pieces_joined(_) => 1
+    :overloaded_neck(_) => 2
+    :sealed_cavity(_) | :hollow_opened(_) | :hollows_joined(_) => 3
+  }
+}
+
 // Follows one print. It keeps the latest layer, and a summary of what that layer is connected to.
 pub type Inspector {
   settings: Settings,
@@ -87,6 +97,8 @@ export fn Inspector.push_layer(edit self, runs: [Run]) -> List<Event> {
       }
     }
   }
+
+  claim every i in 1..result.size { stage_of(result[i - 1]) <= stage_of(result[i]) }
 
   var events = List<Event>()
   solid = solid_regions(solid_spans(runs), @layer)

@@ -181,3 +181,16 @@ test "the limit may be anything from none to the most" {
   expect necks_in(["##"], 0) == ["0: neck of 2 at 0,0,0 carries 2"]
   expect necks_in(["##", "#", "####"], u64.max_value()) == []
 }
+
+test "a layer's events come in order: unsupported starts, pieces, necks, hollows" {
+  // The last layer roofs a cavity, joins an island, overloads the hold on the plate, and starts
+  // another island.
+  expect inspect(["###/###/###", "###.#/#.#/###", "#####.#/###/###"], max_load: 2) == [
+    "1: island of 1 at 4,0,1",
+    "2: island of 1 at 6,0,2",
+    "2: piece of 1 at 4,0,1 joins 0,0,0",
+    "2: neck of 9 at 0,0,0 carries 29",
+    "2: cavity of 1 at 1,1,1",
+    "end: loose piece of 1 at 6,0,2",
+  ]
+}
