@@ -60,14 +60,14 @@ pub type Inspector {
   solid: Regions = Regions {},
   pieces: Bodies = Bodies(),
   hollows: Hollows = Hollows(),
-  necks: Necks,
+  necks: Necks = Necks(),
 }
   claim is_solid_layer(@solid.spans)
 
 export fn Inspector.new(settings: Settings) -> Inspector {
   claim result.settings == settings and result.layer == 0
 
-  Inspector { settings, necks: Necks(settings.max_load) }
+  Inspector { settings }
 }
 
 // Takes the next layer's solid pixels, and returns what that layer shows. The runs may come in any
@@ -98,6 +98,10 @@ export fn Inspector.push_layer(edit self, runs: [Run]) -> List<Event> {
     }
   }
 
+  claim every event in result {
+    if event is :overloaded_neck(neck) { neck.load > @settings.max_load * neck.joint.volume }
+  }
+
   claim every i in 1..result.size { stage_of(result[i - 1]) <= stage_of(result[i]) }
 
   var events = List<Event>()
@@ -114,7 +118,10 @@ export fn Inspector.push_layer(edit self, runs: [Run]) -> List<Event> {
     }
   }
 
-  for neck in @necks.advance(solid.shapes, held, @layer) { events.push(:overloaded_neck(neck)) }
+  for neck in @necks.advance(solid.shapes, held, @layer, @settings.max_load) {
+    events.push(:overloaded_neck(neck))
+  }
+
   for change in @hollows.advance(solid.spans, @layer) { events.push(hollow_event(change)) }
 
   @solid = solid

@@ -35,17 +35,22 @@ data Limb {
 }
 
 pub type Necks {
-  max_load: u64,
   // In order of `top`, so a parent is before its children. The latest layer's regions are the last.
   limbs: List<Limb> = [],
   first_leaf: Size = 0,
 }
 
-pub fn Necks.new(max_load: u64) -> Necks { Necks { max_load } }
+pub fn Necks.new() -> Necks { Necks {} }
 
 // Adds the next layer's regions, and returns the necks that they overload.
-pub fn Necks.advance(edit self, regions: [Shape], held: Support, layer: Int) -> List<Neck> {
-  claim every neck in result { neck.load > @max_load * neck.joint.volume }
+pub fn Necks.advance(
+  edit self,
+  regions: [Shape],
+  held: Support,
+  layer: Int,
+  max_load: u64,
+) -> List<Neck> {
+  claim every neck in result { neck.load > max_load * neck.joint.volume }
 
   var fused = UnionFind(), seats = List<Size?>.filled(regions.size, none)
   for link in held.links {
@@ -64,12 +69,12 @@ pub fn Necks.advance(edit self, regions: [Shape], held: Support, layer: Int) -> 
   }
 
   growth = add_loads(edit @limbs, regions)
-  @limbs = pruned(@limbs, growth, @max_load)
+  @limbs = pruned(@limbs, growth, max_load)
   @first_leaf = @limbs.size - regions.size
 
   var necks = List<Neck>()
   for edit limb in @limbs {
-    if limb.weakest is some(cut) and overloaded_neck(cut, @max_load) is some(neck) {
+    if limb.weakest is some(cut) and overloaded_neck(cut, max_load) is some(neck) {
       necks.push(neck)
       limb.weakest = none
     }
