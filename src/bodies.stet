@@ -2,8 +2,9 @@
 // only its shape is kept, for as long as it reaches the latest layer.
 
 import graph { UnionFind }
-import ./regions { Link, add_to, numbered }
+import ./regions { Link, numbered }
 import ./shapes { Cell, Shape, combined }
+import ./totals { add_to }
 
 // Two bodies became one. A body is known by its first cell, so the earlier one lives on.
 pub data Join {

@@ -3,9 +3,10 @@
 
 import graph { UnionFind }
 import ./bodies { Bodies, Change }
-import ./regions { Link, Regions, add_link, add_to, numbered }
+import ./regions { Link, Regions, add_link, numbered }
 import ./shapes { Cell, Shape, span_shape }
 import ./spans { Span, each_overlap, gaps_around, is_tidy, row_of, row_stride }
+import ./totals { add_to }
 
 // The outside begins under the print. That's before any hollow, so it lives on in every join.
 pub const outside = Cell { layer: -1, y: 0, x: 0 }

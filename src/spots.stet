@@ -26,6 +26,21 @@ pub spec fn are_apart(a: Spots, b: Spots) -> Bool {
   every spot: Spot { not (a.has(spot) and b.has(spot)) }
 }
 
+pub spec fn is_within(a: Spots, b: Spots) -> Bool {
+  every spot: Spot {
+    if a.has(spot) { b.has(spot) }
+  }
+}
+
+// The two cells share a face.
+pub spec fn are_neighbors(a: Spot, b: Spot) -> Bool {
+  if a.layer == b.layer {
+    (a.at - b.at).abs() == 1 or (a.at - b.at).abs() == row_stride
+  } else {
+    a.at == b.at and (a.layer - b.layer).abs() == 1
+  }
+}
+
 pub spec fn no_spots() -> Spots {
   claim result.all.size == 0 and result.has_no_repeats()
   claim every spot: Spot { not result.has(spot) }
