@@ -2,7 +2,7 @@
 // only its shape is kept, for as long as it reaches the latest layer.
 
 import graph { UnionFind }
-import ./regions { Link, numbered }
+import ./regions { Link, is_well_formed, numbered }
 import ./shapes { Cell, Shape, combined }
 import ./totals { add_to }
 
@@ -29,6 +29,8 @@ pub fn Bodies.advance(edit self, regions: [Shape], links: [Link]) -> List<Change
   // The new regions are numbered before the old bodies, so the sets that live on come first.
   var sets = UnionFind()
   for link in links {
+    invariant is_well_formed(sets, regions.size + @shapes.size)
+
     _ = sets.union(link.above, regions.size + @labels[link.below])
   }
 

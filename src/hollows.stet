@@ -1,11 +1,10 @@
 // Follows the empty space. The outside is one body among the others, which is in every layer. So a
 // hollow opens by joining it, and a hollow that ends without having joined it is sealed.
 
-import graph { UnionFind }
 import ./bodies { Bodies, Change }
-import ./regions { Link, Regions, add_link, numbered }
+import ./regions { Link, Regions, add_link, is_well_formed, numbered, touching_sets }
 import ./shapes { Cell, Shape, span_shape }
-import ./spans { Span, each_overlap, gaps_around, is_tidy, row_of, row_stride }
+import ./spans { Span, each_overlap, gaps_around, is_solid_layer, row_of, row_stride }
 import ./totals { add_to }
 
 // The outside begins under the print. That's before any hollow, so it lives on in every join.
@@ -25,7 +24,7 @@ pub fn Hollows.new() -> Hollows {
 
 // Adds the space around the next layer's solid.
 pub fn Hollows.advance(edit self, solid: [Span], layer: Int) -> List<Change> {
-  proved require is_tidy(solid)
+  proved require is_solid_layer(solid)
 
   above = empty_regions(solid, layer)
   var links = List<Link>()
@@ -40,14 +39,15 @@ pub fn Hollows.advance(edit self, solid: [Span], layer: Int) -> List<Change> {
 
 // Region 0 is the outside, and the rest are holes that have solid all around them.
 fn empty_regions(solid: [Span], layer: Int) -> Regions {
-  proved require is_tidy(solid)
+  proved require is_solid_layer(solid)
 
   gaps = gaps_around(solid)
-  var sets = UnionFind()
-  each_overlap(gaps, gaps, row_stride, (i, j, _) => { _ = sets.union(i, j) })
+  var sets = touching_sets(gaps, proof_only(layer))
 
   // A gap that runs off the end of a row is outside, as the first gap is.
   for i, gap in gaps {
+    invariant is_well_formed(sets, gaps.size)
+
     if row_of(gap.start) != row_of(gap.end) { _ = sets.union(0, i) }
   }
 

@@ -1,9 +1,11 @@
 // Divides one layer into regions: sets of pixels that are connected by their sides.
 
+part proofs/regions
+
 import graph { UnionFind }
 import ./shapes { Shape, describes, span_shape }
-import ./spans { Span, each_overlap, is_solid_layer, is_tidy, row_stride }
-import ./spots { Spot, Spots, spots_in }
+import ./spans { Span, covers, each_overlap, is_solid_layer, is_tidy, overlaps, row_stride }
+import ./spots { Spot, Spots, are_apart, are_neighbors, is_within, keeps_whole, spots_in }
 import ./totals { add_to, adding_keeps_totals, are_all_apart, are_totals, gathered }
 
 // Regions are numbered in the order of their first pixels.
@@ -13,6 +15,42 @@ pub data Regions {
   labels: List<Size> = [],
   // Each region's shape.
   shapes: List<Shape> = [],
+}
+
+pub spec fn lies_in(spot: Spot, spans: [Span], layer: Int) -> Bool {
+  spot.layer == layer and covers(spans, spot.at)
+}
+
+// No step along the spans leads out of the set.
+pub spec fn is_closed(spots: Spots, spans: [Span], layer: Int) -> Bool {
+  opaque
+  every from: Spot {
+    every to: Spot {
+      if spots.has(from)
+          and lies_in(from, spans, layer)
+          and lies_in(to, spans, layer)
+          and are_neighbors(from, to) {
+        spots.has(to)
+      }
+    }
+  }
+}
+
+// The set has all that's connected to it in this layer, and is connected itself, since no closed
+// set divides it.
+pub spec fn is_region(spots: Spots, spans: [Span], layer: Int) -> Bool {
+  opaque
+  (every spot: Spot {
+    if spots.has(spot) { lies_in(spot, spans, layer) }
+  })
+    and is_closed(spots, spans, layer)
+    and every other: Spots {
+      if is_closed(other, spans, layer) { keeps_whole(other, spots) }
+    }
+}
+
+pub spec fn has_span(spots: Spots, span: Span, layer: Int) -> Bool {
+  spots.has(Spot { layer, at: span.start })
 }
 
 pub spec fn spots_of_each(spans: [Span], layer: Int) -> [Spots] {
@@ -47,11 +85,6 @@ pub spec fn Regions.is_measured(self, first: Int, layer: Int) -> Bool {
     }
 }
 
-pub proof fn spans_are_apart(spans: [Span], layer: Int) {
-  require is_tidy(spans)
-  claim are_all_apart(spots_of_each(spans, layer))
-}
-
 // Says that a region of one layer is connected to a region of the next.
 pub data Link { below: Size, above: Size }
 
@@ -64,11 +97,11 @@ pub fn solid_regions(take spans: List<Span>, layer: Int) -> Regions {
   proved require is_solid_layer(spans)
   claim result.spans == old spans
   claim result.is_measured(0, layer)
+  claim every region in 0..result.shapes.size {
+    is_region(result.spots(region, layer), result.spans, layer)
+  }
 
-  var sets = UnionFind()
-  each_overlap(spans, spans, row_stride, (i, j, _) => { _ = sets.union(i, j) })
-
-  labels = numbered(sets, spans.size)
+  labels = numbered(touching_sets(spans, proof_only(layer)), spans.size)
   var shapes = List<Shape>()
   spec parts = spots_of_each(spans, layer)
   proof spans_are_apart(spans, layer)
@@ -82,14 +115,106 @@ pub fn solid_regions(take spans: List<Span>, layer: Int) -> Regions {
     proof adding_keeps_totals(shapes, before, shape, 0, parts, labels, i)
   }
 
-  Regions { spans, labels, shapes }
+  regions = Regions { spans, labels, shapes }
+  prove every region in 0..regions.shapes.size {
+    is_region(regions.spots(region, layer), regions.spans, layer)
+  } by {
+    region_is_closed(regions, region, layer)
+    prove every side: Spots {
+      if is_closed(side, regions.spans, layer) { keeps_whole(side, regions.spots(region, layer)) }
+    } by {
+      region_is_whole(regions, region, layer, side)
+    }
+  }
+
+  regions
+}
+
+pub spec fn is_well_formed(sets: UnionFind, count: Int) -> Bool {
+  every i in 0..count {
+    smallest = sets.smallest_in_set(i)
+    0 <= smallest <= i and sets.smallest_in_set(smallest) == smallest
+  }
+}
+
+// Puts spans that share a side in one set, and joins no others.
+pub fn touching_sets(spans: [Span], layer: ProofOnly<Int>) -> UnionFind {
+  proved require is_tidy(spans)
+  claim is_well_formed(result, spans.size)
+  claim every i in 0..spans.size {
+    every j in 0..spans.size {
+      if overlaps(spans[i], spans[j], row_stride) {
+        result.smallest_in_set(i) == result.smallest_in_set(j)
+      }
+    }
+  }
+
+  claim every side: Spots {
+    if is_closed(side, spans, layer) {
+      every i in 0..spans.size {
+        has_span(side, spans[i], layer) == has_span(side, spans[result.smallest_in_set(i)], layer)
+      }
+    }
+  }
+
+  var sets = UnionFind()
+  each_overlap(spans, spans, row_stride, (i, j, _) => {
+    invariant is_well_formed(sets, spans.size)
+    invariant every a in 0..spans.size {
+      every b in 0..spans.size {
+        if (a < i or b < j) and overlaps(spans[a], spans[b], row_stride) {
+          sets.smallest_in_set(a) == sets.smallest_in_set(b)
+        }
+      }
+    }
+
+    invariant every side: Spots {
+      if is_closed(side, spans, layer) {
+        every k in 0..spans.size {
+          has_span(side, spans[k], layer) == has_span(side, spans[sets.smallest_in_set(k)], layer)
+        }
+      }
+    }
+
+    prove every side: Spots {
+      if is_closed(side, spans, layer) {
+        has_span(side, spans[i], layer) == has_span(side, spans[j], layer)
+      }
+    } by {
+      touching_spans_agree(side, spans, layer, i, j)
+    }
+
+    _ = sets.union(i, j)
+  })
+
+  sets
 }
 
 // Gives the sets of `0..count` the numbers 0, 1, 2 and so on, in the order of their smallest
 // members, and returns the number of each member's set.
 pub fn numbered(sets: UnionFind, count: Size) -> List<Size> {
+  proved require is_well_formed(sets, count)
+  claim result.size == count and (count == 0 or result[0] == 0)
+  claim every i in 0..count {
+    every j in 0..count {
+      (result[i] == result[j]) == (sets.smallest_in_set(i) == sets.smallest_in_set(j))
+    }
+  }
+
   var labels = sets.labels(count), next = 0
   for i in 0..count {
+    invariant labels.size == count and if i == 0 { next == 0 } else { labels[0] == 0 }
+    invariant every k in i..count { labels[k] == sets.smallest_in_set(k) }
+    invariant every k in 0..i {
+      labels[k] < next and labels[k] == labels[sets.smallest_in_set(k)]
+    }
+
+    invariant every a in 0..i {
+      every b in 0..i {
+        if labels[a] == labels[b] { sets.smallest_in_set(a) == sets.smallest_in_set(b) }
+      }
+    }
+
     smallest = labels[i]
     labels[i] = if smallest == i { next } else { labels[smallest] }
     if smallest == i { next += 1 }

@@ -30,6 +30,7 @@ pub spec fn is_tidy(spans: [Span]) -> Bool {
 
 pub spec fn in_one_row(span: Span) -> Bool {
   0 <= span.start <= span.end <= span.start / row_stride * row_stride + max_side
+    and span.start / row_stride < max_side
 }
 
 pub spec fn is_solid_layer(spans: [Span]) -> Bool {
@@ -95,7 +96,8 @@ fn merged(sorted: [Span]) -> List<Span> {
 // the row after the last. All the empty space from one row's last solid to the next solid is one
 // gap.
 pub fn gaps_around(solid: [Span]) -> List<Span> {
-  proved require is_tidy(solid)
+  proved require is_solid_layer(solid)
+  claim is_tidy(result)
   claim every at in -row_stride..(max_side + 1) * row_stride {
     covers(result, at) != covers(solid, at)
   }
@@ -117,9 +119,13 @@ pub fn gaps_around(solid: [Span]) -> List<Span> {
   gaps
 }
 
+pub spec fn overlaps(left: Span, right: Span, shift: Int) -> Bool {
+  max(left.start + shift, right.start) < min(left.end + shift, right.end)
+}
+
 // Calls `visit(i, j, shared)` for each `left[i]` that overlaps `right[j]` once it's moved along by
 // `shift`. Each list has to be in order, with no overlaps of its own.
-pub inline fn each_overlap(left: [Span], right: [Span], shift: Int, visit: fn(Size, Size, Span)) {
+pub inline fn each_overlap(left: [Span], right: [Span], shift: Int, visit: fn(Int, Int, Span)) {
   var i = 0, j = 0
   while i < left.size and j < right.size {
     left_end = left[i].end + shift

@@ -32,6 +32,11 @@ pub spec fn is_within(a: Spots, b: Spots) -> Bool {
   }
 }
 
+// The first set has all of the second, or none of it.
+pub spec fn keeps_whole(side: Spots, spots: Spots) -> Bool {
+  is_within(spots, side) or are_apart(spots, side)
+}
+
 // The two cells share a face.
 pub spec fn are_neighbors(a: Spot, b: Spot) -> Bool {
   if a.layer == b.layer {
