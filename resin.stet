@@ -5,10 +5,14 @@ pub module
 
 import ./src/bodies { Bodies, Change }
 import ./src/hollows { Hollows, outside }
+import ./src/islands {
+  an_island_is_an_unsupported_region, is_island, unsupported_regions_are_islands,
+}
 import ./src/necks { Necks }
 import ./src/regions { Regions, solid_regions }
-import ./src/shapes
+import ./src/shapes { describes, spot_of }
 import ./src/spans { covers, is_solid_layer, row_stride, solid_spans }
+import ./src/spots { Spots }
 import ./src/support { find_support, is_supported }
 
 pub type Run = spans.Run
@@ -98,6 +102,25 @@ export fn Inspector.push_layer(edit self, runs: [Run]) -> List<Event> {
     }
   }
 
+  // The same goes for pixels, however the library has grouped them.
+  spec below = old @solid.spans
+  claim every spots: Spots {
+    if is_island(spots, @solid.spans, below, old @layer, @settings.overhang) {
+      any event in result {
+        event is :unsupported_start(shape) and spots.has(spot_of(shape.first))
+      }
+    }
+  }
+
+  claim every event in result {
+    if event is :unsupported_start(shape) {
+      any spots: Spots {
+        is_island(spots, @solid.spans, below, old @layer, @settings.overhang)
+          and describes(shape, spots)
+      }
+    }
+  }
+
   claim every event in result {
     if event is :overloaded_neck(neck) { neck.load > @settings.max_load * neck.joint.volume }
   }
@@ -106,6 +129,21 @@ export fn Inspector.push_layer(edit self, runs: [Run]) -> List<Event> {
 
   var events = List<Event>()
   solid = solid_regions(solid_spans(runs), @layer)
+  proof if @layer > 0 {
+    unsupported_regions_are_islands(solid, @solid.spans, @layer, @settings.overhang)
+  }
+
+  prove every spots: Spots {
+    if is_island(spots, solid.spans, @solid.spans, @layer, @settings.overhang) {
+      @layer > 0 and any region, shape in solid.shapes {
+        spots.has(spot_of(shape.first))
+          and not is_supported(region, solid, @solid.spans, @settings.overhang)
+      }
+    }
+  } by {
+    an_island_is_an_unsupported_region(spots, solid, @solid.spans, @layer, @settings.overhang)
+  }
+
   held = find_support(@solid, solid, @layer, @settings.overhang)
   for region, joint in held.joints {
     if joint is none { events.push(:unsupported_start(solid.shapes[region])) }

@@ -2,7 +2,7 @@
 
 import ./spans { Span, column_of, in_one_row, is_solid_layer, position, row_of, row_stride }
 
-spec fn squared_distance(a: Int, b: Int) -> Int {
+pub spec fn squared_distance(a: Int, b: Int) -> Int {
   across = b % row_stride - a % row_stride
   down = b / row_stride - a / row_stride
   across * across + down * down

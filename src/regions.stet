@@ -85,6 +85,12 @@ pub spec fn Regions.is_measured(self, first: Int, layer: Int) -> Bool {
     }
 }
 
+// The regions are just the connected sets of the spans' pixels, and their shapes are exact.
+pub spec fn Regions.is_divided(self, layer: Int) -> Bool {
+  @is_measured(0, layer)
+    and every region in 0..@shapes.size { is_region(@spots(region, layer), @spans, layer) }
+}
+
 // Says that a region of one layer is connected to a region of the next.
 pub data Link { below: Size, above: Size }
 
@@ -96,10 +102,7 @@ pub fn add_link(edit links: List<Link>, link: Link) {
 pub fn solid_regions(take spans: List<Span>, layer: Int) -> Regions {
   proved require is_solid_layer(spans)
   claim result.spans == old spans
-  claim result.is_measured(0, layer)
-  claim every region in 0..result.shapes.size {
-    is_region(result.spots(region, layer), result.spans, layer)
-  }
+  claim result.is_divided(layer)
 
   labels = numbered(touching_sets(spans, proof_only(layer)), spans.size)
   var shapes = List<Shape>()

@@ -62,6 +62,11 @@ spec fn reaches(spots: Spots, corner: Cell) -> Bool {
     and (any spot: Spot { spots.has(spot) and spot.x() == corner.x })
 }
 
+pub proof fn first_is_in(shape: Shape, spots: Spots) {
+  require describes(shape, spots)
+  claim spots.has(spot_of(shape.first))
+}
+
 // The span has to lie in one row.
 pub fn span_shape(span: Span, layer: Int) -> Shape {
   claim if span.start < span.end
