@@ -78,7 +78,7 @@ pub proof fn adding_keeps_totals(
   require 0 <= i < parts.size, i < labels.size, are_all_apart(parts)
   require are_totals(before, first, parts, labels, i), is_added(after, before, labels[i], more)
   require labels[i] < first or describes(more, parts[i])
-  require every j in 0..i { labels[j] < before.size }
+  require labels[i] < before.size or every j in 0..i { labels[j] < before.size }
   claim are_totals(after, first, parts, labels, i + 1)
 
   label = labels[i]
