@@ -4,13 +4,14 @@
 pub module
 
 import ./src/bodies { Bodies, Change }
-import ./src/hollows { Hollows, outside }
+import ./src/hollows { Hollows }
 import ./src/islands {
   an_island_is_an_unsupported_region, is_island, unsupported_regions_are_islands,
 }
 import ./src/necks { Necks }
 import ./src/regions { Regions, solid_regions }
 import ./src/shapes { describes, spot_of }
+import ./src/spaces { outside }
 import ./src/spans { covers, is_solid_layer, row_stride, solid_spans }
 import ./src/spots { Spots }
 import ./src/support { find_support, is_supported }

@@ -98,6 +98,13 @@ fn merged(sorted: [Span]) -> List<Span> {
 pub fn gaps_around(solid: [Span]) -> List<Span> {
   proved require is_solid_layer(solid)
   claim is_tidy(result)
+  claim result.size == solid.size + 1 and result[0].start == -row_stride and result[0].end >= 0
+  claim every gap in result {
+    -row_stride <= gap.start
+      and gap.end <= (max_side + 1) * row_stride
+      and if gap.start.floor_div(row_stride) == gap.end.floor_div(row_stride) { in_one_row(gap) }
+  }
+
   claim every at in -row_stride..(max_side + 1) * row_stride {
     covers(result, at) != covers(solid, at)
   }

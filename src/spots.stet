@@ -1,12 +1,17 @@
 // Sets of cells, for claims to talk about. The library never builds one.
 
-import ./spans { Span, row_stride }
+import ./spans { Span, max_side, row_stride }
 
 // A cell, by its layer and its position on that layer's number line.
 pub spec data Spot { layer: Int, at: Int }
 
 pub spec fn Spot.x(self) -> Int { @at.floor_mod(row_stride) }
 pub spec fn Spot.y(self) -> Int { @at.floor_div(row_stride) }
+
+// A cell that a print could fill. All the others are outside.
+pub spec fn Spot.is_printable(self) -> Bool {
+  @layer >= 0 and 0 <= @y() < max_side and @x() < max_side
+}
 
 pub spec data Spots { all: List<Spot> }
 
@@ -19,6 +24,12 @@ pub spec fn Spots.has_no_repeats(self) -> Bool {
   opaque
   every j in 0..@all.size {
     every i in 0..j { @all[i] != @all[j] }
+  }
+}
+
+pub spec fn Spots.are_printable(self) -> Bool {
+  every spot: Spot {
+    if @has(spot) { spot.is_printable() }
   }
 }
 
