@@ -4,16 +4,17 @@
 pub module
 
 import ./src/bodies { Bodies, Change }
-import ./src/hollows { Hollows }
+import ./src/cavities { Print, an_empty_layer_seals_nothing, is_new_cavity }
+import ./src/hollows { Hollows, lists_new_cavities }
 import ./src/islands {
   an_island_is_an_unsupported_region, is_island, unsupported_regions_are_islands,
 }
 import ./src/necks { Necks }
-import ./src/regions { Regions, solid_regions }
+import ./src/regions { Regions, is_region, solid_regions }
 import ./src/shapes { describes, spot_of }
 import ./src/spaces { outside }
 import ./src/spans { covers, is_solid_layer, row_stride, solid_spans }
-import ./src/spots { Spots }
+import ./src/spots { Spot, Spots }
 import ./src/support { find_support, is_supported }
 
 pub type Run = spans.Run
@@ -58,6 +59,37 @@ spec fn stage_of(event: Event) -> Int {
   }
 }
 
+spec fn are_in_order(events: [Event]) -> Bool {
+  every i in 1..events.size { stage_of(events[i - 1]) <= stage_of(events[i]) }
+}
+
+spec fn reports_new_cavities(events: [Event], before: Print, after: Print) -> Bool {
+  opaque
+  all_are_real = every event in events {
+    if event is :sealed_cavity(shape) {
+      any spots: Spots {
+        is_new_cavity(spots, before, after) and describes(shape, spots)
+      }
+    }
+  }
+
+  none_is_missed = every spots: Spots {
+    if is_new_cavity(spots, before, after) {
+      any event in events {
+        event is :sealed_cavity(shape) and spots.has(spot_of(shape.first))
+      }
+    }
+  }
+
+  none_is_repeated = every j in 0..events.size {
+    every i in 0..j {
+      if events[i] is :sealed_cavity(a) and events[j] is :sealed_cavity(b) { a.first != b.first }
+    }
+  }
+
+  all_are_real and none_is_missed and none_is_repeated
+}
+
 // Follows one print. It keeps the latest layer, and a summary of what that layer is connected to.
 pub type Inspector {
   settings: Settings,
@@ -67,7 +99,7 @@ pub type Inspector {
   hollows: Hollows = Hollows(),
   necks: Necks = Necks(),
 }
-  claim is_solid_layer(@solid.spans)
+  claim is_solid_layer(@solid.spans) and @hollows.print.layers.size == @layer
 
 export fn Inspector.new(settings: Settings) -> Inspector {
   claim result.settings == settings and result.layer == 0
@@ -122,13 +154,17 @@ export fn Inspector.push_layer(edit self, runs: [Run]) -> List<Event> {
     }
   }
 
+  // Each cavity that this layer closes is reported once, with its exact shape, and nothing else is
+  // called sealed.
+  claim @hollows.print == (old @hollows.print).with_layer(@solid.spans)
+  claim reports_new_cavities(result, old @hollows.print, @hollows.print)
+
   claim every event in result {
     if event is :overloaded_neck(neck) { neck.load > @settings.max_load * neck.joint.volume }
   }
 
-  claim every i in 1..result.size { stage_of(result[i - 1]) <= stage_of(result[i]) }
+  claim are_in_order(result)
 
-  var events = List<Event>()
   solid = solid_regions(solid_spans(runs), @layer)
   proof if @layer > 0 {
     unsupported_regions_are_islands(solid, @solid.spans, @layer, @settings.overhang)
@@ -146,22 +182,15 @@ export fn Inspector.push_layer(edit self, runs: [Run]) -> List<Event> {
   }
 
   held = find_support(@solid, solid, @layer, @settings.overhang)
-  for region, joint in held.joints {
-    if joint is none { events.push(:unsupported_start(solid.shapes[region])) }
-  }
+  pieces = @pieces.advance(solid.shapes, held.links)
+  necks = @necks.advance(solid.shapes, held, @layer, @settings.max_load)
+  spec before = @hollows.print
+  hollows = @hollows.advance(solid.spans, @layer)
 
-  for change in @pieces.advance(solid.shapes, held.links) {
-    match change {
-      :joined(join) => events.push(:pieces_joined(join))
-      :ended(piece) => if piece.first.layer > 0 { events.push(:loose_piece(piece)) }
-    }
-  }
-
-  for neck in @necks.advance(solid.shapes, held, @layer, @settings.max_load) {
-    events.push(:overloaded_neck(neck))
-  }
-
-  for change in @hollows.advance(solid.spans, @layer) { events.push(hollow_event(change)) }
+  var events = solid_events(solid.shapes, held.joints, pieces, necks)
+  spec count = events.size
+  add_hollow_events(edit events, hollows)
+  proof cavities_are_reported(events, count, hollows, before, @hollows.print)
 
   @solid = solid
   @layer += 1
@@ -169,7 +198,122 @@ export fn Inspector.push_layer(edit self, runs: [Run]) -> List<Event> {
 }
 
 // Ends the print, and returns what's shown by there being nothing above the last layer.
-export fn Inspector.finish(take self) -> List<Event> { @push_layer([]) }
+export fn Inspector.finish(take self) -> List<Event> {
+  claim every event in result {
+    match event {
+      :unsupported_start(_) | :sealed_cavity(_) => false
+      :overloaded_neck(neck) => neck.load > @settings.max_load * neck.joint.volume
+      else => true
+    }
+  }
+
+  claim are_in_order(result)
+
+  prove every spots: Spots {
+    not is_new_cavity(spots, @hollows.print, @hollows.print.with_layer([]))
+  } by {
+    an_empty_layer_seals_nothing(spots, @hollows.print)
+  }
+
+  spec before = @hollows.print
+  events = @push_layer([])
+  prove @solid.spans.size == 0 by {
+    if @solid.spans.size > 0 { prove covers(@solid.spans, @solid.spans[0].start) }
+  }
+
+  prove @hollows.print == before.with_layer([])
+  prove every spots: Spots {
+    every spot: Spot {
+      not (spots.has(spot) and is_region(spots, @solid.spans, before.layers.size))
+    }
+  }
+
+  prove every event in events { event is not :sealed_cavity(_) } by {
+    unfold reports_new_cavities(events, before, @hollows.print)
+  }
+
+  events
+}
+
+fn solid_events(
+  regions: [Shape],
+  joints: [Shape?],
+  pieces: [Change],
+  necks: [Neck],
+) -> List<Event> {
+  proved require joints.size == regions.size
+  claim are_in_order(result)
+  claim every i, joint in joints {
+    joint is not none or result.has(:unsupported_start(regions[i]))
+  }
+
+  claim every event in result {
+    match event {
+      :unsupported_start(shape) => any i, joint in joints { joint is none and regions[i] == shape }
+      :overloaded_neck(neck) => necks.has(neck)
+      else => stage_of(event) == 1
+    }
+  }
+
+  var events = List<Event>()
+  for region, joint in joints {
+    invariant every event in events { stage_of(event) == 0 }
+
+    if joint is none { events.push(:unsupported_start(regions[region])) }
+  }
+
+  for change in pieces {
+    invariant are_in_order(events) and every event in events { stage_of(event) <= 1 }
+
+    match change {
+      :joined(join) => events.push(:pieces_joined(join))
+      :ended(piece) => if piece.first.layer > 0 { events.push(:loose_piece(piece)) }
+    }
+  }
+
+  for neck in necks {
+    invariant are_in_order(events) and every event in events { stage_of(event) <= 2 }
+
+    events.push(:overloaded_neck(neck))
+  }
+
+  events
+}
+
+spec fn tells_of(event: Event, change: Change) -> Bool {
+  if change is :ended(hollow) {
+    event == :sealed_cavity(hollow)
+  } else {
+    event is :hollow_opened(_) | :hollows_joined(_)
+  }
+}
+
+fn add_hollow_events(edit events: List<Event>, changes: [Change]) {
+  spec count = old events.size
+
+  claim events.size == count + changes.size
+  claim every i in 0..count { events[i] == (old events)[i] }
+  claim every i in count..events.size { tells_of(events[i], changes[i - count]) }
+
+  for change in changes { events.push(hollow_event(change)) }
+}
+
+proof fn cavities_are_reported(
+  events: [Event],
+  count: Int,
+  changes: [Change],
+  before: Print,
+  after: Print,
+) {
+  require count >= 0,
+    events.size == count + changes.size,
+    lists_new_cavities(changes, before, after)
+  require every i in 0..count { events[i] is not :sealed_cavity(_) }
+  require every i in count..events.size { tells_of(events[i], changes[i - count]) }
+  claim reports_new_cavities(events, before, after)
+
+  prove every i, change in changes { tells_of(events[count + i], change) }
+}
 
 fn hollow_event(change: Change) -> Event {
   match change {

@@ -46,6 +46,7 @@ pub spec fn is_space_around(space: Regions, solid: [Span], layer: Int) -> Bool {
 pub fn empty_regions(solid: [Span], layer: Int) -> Regions {
   proved require is_solid_layer(solid), layer >= 0 or solid.size == 0
   claim is_space_around(result, solid, layer)
+  claim if solid.size == 0 { result.shapes.size == 1 }
 
   gaps = gaps_around(solid)
   labels = gap_labels(gaps, proof_only(layer))

@@ -77,6 +77,14 @@ pub spec fn together(a: Spots, b: Spots) -> Spots {
   Spots { all: a.all + b.all }
 }
 
+pub spec fn common(a: Spots, b: Spots) -> Spots {
+  opaque
+
+  claim every spot: Spot { result.has(spot) == (a.has(spot) and b.has(spot)) }
+
+  Spots { all: a.all.filter(spot => b.has(spot)) }
+}
+
 pub spec fn spots_in(span: Span, layer: Int) -> Spots {
   opaque
 
