@@ -5,7 +5,7 @@ pub module
 
 import ./src/bodies { Bodies, Change }
 import ./src/cavities { Print, an_empty_layer_seals_nothing, is_new_cavity }
-import ./src/hollows { Hollows, lists_new_cavities }
+import ./src/hollows { Hollows }
 import ./src/islands {
   an_island_is_an_unsupported_region, is_island, unsupported_regions_are_islands,
 }
@@ -184,13 +184,10 @@ export fn Inspector.push_layer(edit self, runs: [Run]) -> List<Event> {
   held = find_support(@solid, solid, @layer, @settings.overhang)
   pieces = @pieces.advance(solid.shapes, held.links)
   necks = @necks.advance(solid.shapes, held, @layer, @settings.max_load)
-  spec before = @hollows.print
   hollows = @hollows.advance(solid.spans, @layer)
 
   var events = solid_events(solid.shapes, held.joints, pieces, necks)
-  spec count = events.size
   add_hollow_events(edit events, hollows)
-  proof cavities_are_reported(events, count, hollows, before, @hollows.print)
 
   @solid = solid
   @layer += 1
@@ -221,16 +218,13 @@ export fn Inspector.finish(take self) -> List<Event> {
     if @solid.spans.size > 0 { prove covers(@solid.spans, @solid.spans[0].start) }
   }
 
-  prove @hollows.print == before.with_layer([])
   prove every spots: Spots {
     every spot: Spot {
       not (spots.has(spot) and is_region(spots, @solid.spans, before.layers.size))
     }
   }
 
-  prove every event in events { event is not :sealed_cavity(_) } by {
-    unfold reports_new_cavities(events, before, @hollows.print)
-  }
+  prove every event in events { event is not :sealed_cavity(_) }
 
   events
 }
@@ -257,8 +251,6 @@ fn solid_events(
 
   var events = List<Event>()
   for region, joint in joints {
-    invariant every event in events { stage_of(event) == 0 }
-
     if joint is none { events.push(:unsupported_start(regions[region])) }
   }
 
@@ -271,11 +263,7 @@ fn solid_events(
     }
   }
 
-  for neck in necks {
-    invariant are_in_order(events) and every event in events { stage_of(event) <= 2 }
-
-    events.push(:overloaded_neck(neck))
-  }
+  for neck in necks { events.push(:overloaded_neck(neck)) }
 
   events
 }
@@ -296,23 +284,6 @@ fn add_hollow_events(edit events: List<Event>, changes: [Change]) {
   claim every i in count..events.size { tells_of(events[i], changes[i - count]) }
 
   for change in changes { events.push(hollow_event(change)) }
-}
-
-proof fn cavities_are_reported(
-  events: [Event],
-  count: Int,
-  changes: [Change],
-  before: Print,
-  after: Print,
-) {
-  require count >= 0,
-    events.size == count + changes.size,
-    lists_new_cavities(changes, before, after)
-  require every i in 0..count { events[i] is not :sealed_cavity(_) }
-  require every i in count..events.size { tells_of(events[i], changes[i - count]) }
-  claim reports_new_cavities(events, before, after)
-
-  prove every i, change in changes { tells_of(events[count + i], change) }
 }
 
 fn hollow_event(change: Change) -> Event {

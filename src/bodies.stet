@@ -2,7 +2,7 @@
 // only its shape is kept, for as long as it reaches the latest layer.
 
 import graph { UnionFind }
-import ./regions { Link, is_well_formed, numbered }
+import ./regions { Link, numbered }
 import ./shapes { Cell, Shape, describes }
 import ./spots { Spots }
 import ./totals { add_to, adding_keeps_totals, are_all_apart, are_totals, skipping_keeps_totals }
@@ -124,9 +124,7 @@ pub fn Bodies.advance(edit self, regions: [Shape], links: [Link]) -> List<Change
   claim lists_ends(result, old @shapes, @successors, @shapes.size)
 
   var labels = @labels_of_parts(regions.size, links)
-  spec all = labels
   successors = labels.split_off(regions.size)
-  prove labels + successors == all
 
   shapes = grown_shapes(regions, labels, @shapes, successors)
   changes = changes_to(@shapes, successors, shapes)
@@ -143,7 +141,6 @@ fn Bodies.labels_of_parts(self, region_count: Size, links: [Link]) -> List<Size>
 
   var sets = UnionFind()
   for done, link in links {
-    invariant is_well_formed(sets, count)
     invariant every k in 0..done {
       sets.smallest_in_set(links[k].above)
         == sets.smallest_in_set(@part_below(links[k], region_count))
@@ -184,10 +181,6 @@ fn grown_shapes(
   var shapes = List<Shape>()
   for i, region in regions {
     invariant every done in 0..i { labels[done] < shapes.size }
-    invariant every body in 0..shapes.size {
-      any label in labels { label == body }
-    }
-
     invariant every parts: Parts {
       if parts.fit(regions + bodies, all) { are_totals(shapes, 1, parts.spots, all, i) }
     }
@@ -234,8 +227,6 @@ fn changes_to(bodies: [Shape], successors: [Size], shapes: [Shape]) -> List<Chan
 
   var changes = List<Change>()
   for i, body in bodies {
-    invariant lists_ends(changes, bodies[..i], successors, shapes.size)
-
     if shapes.get(successors[i]) is some(grown) {
       if grown.first != body.first {
         changes.push(:joined(Join { part: body, into: grown.first }))

@@ -68,16 +68,12 @@ pub proof fn a_cavity_stays_one(spots: Spots, print: Print, solid: [Span]) {
 pub proof fn an_empty_layer_seals_nothing(spots: Spots, print: Print) {
   claim not is_new_cavity(spots, print, print.with_layer([]))
 
-  prove every spot: Spot { print.with_layer([]).is_solid(spot) == print.is_solid(spot) }
-
   if is_sealed(spots, print.with_layer([])) {
     prove every spot: Spot {
       if spots.has(spot) { spot.layer < print.layers.size }
     } by {
       has_a_roof(spots, print.with_layer([]), spot)
     }
-
-    prove is_sealed(spots, print)
   }
 }
 

@@ -10,7 +10,7 @@ import ./shapes { Shape, describes, first_is_in, spot_of }
 import ./spaces { are_links_between, empty_regions, is_space_around, links_between, outside }
 import ./spans { Span, covers, is_solid_layer, is_tidy, max_side, overlaps, row_stride }
 import ./spots { Spot, Spots, are_apart, are_neighbors, common, is_within, keeps_whole }
-import ./totals { are_all_apart, are_totals, gathered }
+import ./totals { are_all_apart, gathered }
 
 pub type Hollows {
   latest: Regions,

@@ -1,11 +1,11 @@
 // Says what an island is in terms of pixels alone, and shows that the unsupported regions are just
 // those.
 
-import ./reach { is_in_reach, squared_distance }
-import ./regions { Regions, is_region, lies_in }
-import ./shapes { describes, first_is_in, spot_of }
+import ./reach { squared_distance }
+import ./regions { Regions, is_region }
+import ./shapes { describes, spot_of }
 import ./spans { Span, covers }
-import ./spots { Spot, Spots, keeps_whole }
+import ./spots { Spot, Spots }
 import ./support { is_supported }
 
 // A connected set of solid pixels, with all that's connected to it in its layer, none of which is
@@ -64,7 +64,6 @@ pub proof fn unsupported_regions_are_islands(
       or (is_island(spots, solid.spans, below, layer, overhang) and describes(shape, spots))
   } by {
     support_is_by_pixels(solid, region, below, layer, overhang)
-    first_is_in(shape, solid.spots(region, layer))
   }
 }
 
@@ -80,8 +79,6 @@ pub proof fn an_island_is_an_unsupported_region(
     island.has(spot_of(shape.first)) and not is_supported(region, solid, below, overhang)
   }
 
-  unfold is_island(island, solid.spans, below, layer, overhang)
-  unfold is_region(island, solid.spans, layer)
   prove any i in 0..solid.spans.size {
     any spot: Spot {
       island.has(spot) and solid.spots(solid.labels[i], layer).has(spot)
@@ -95,8 +92,6 @@ pub proof fn an_island_is_an_unsupported_region(
   } by {
     spots = solid.spots(region, layer)
     unfold is_region(spots, solid.spans, layer)
-    prove keeps_whole(island, spots)
     support_is_by_pixels(solid, region, below, layer, overhang)
-    first_is_in(shape, spots)
   }
 }

@@ -5,7 +5,7 @@ part proofs/regions
 import graph { UnionFind }
 import ./shapes { Shape, describes, span_shape }
 import ./spans { Span, covers, each_overlap, is_solid_layer, is_tidy, overlaps, row_stride }
-import ./spots { Spot, Spots, are_apart, are_neighbors, is_within, keeps_whole, spots_in }
+import ./spots { Spot, Spots, are_neighbors, keeps_whole, spots_in }
 import ./totals { add_to, adding_keeps_totals, are_all_apart, are_totals, gathered }
 
 // Regions are numbered in the order of their first pixels.
@@ -133,17 +133,9 @@ pub fn solid_regions(take spans: List<Span>, layer: Int) -> Regions {
   regions
 }
 
-pub spec fn is_well_formed(sets: UnionFind, count: Int) -> Bool {
-  every i in 0..count {
-    smallest = sets.smallest_in_set(i)
-    0 <= smallest <= i and sets.smallest_in_set(smallest) == smallest
-  }
-}
-
 // Puts spans that share a side in one set, and joins no others.
 pub fn touching_sets(spans: [Span], layer: ProofOnly<Int>) -> UnionFind {
   proved require is_tidy(spans)
-  claim is_well_formed(result, spans.size)
   claim every i in 0..spans.size {
     every j in 0..spans.size {
       if overlaps(spans[i], spans[j], row_stride) {
@@ -162,7 +154,6 @@ pub fn touching_sets(spans: [Span], layer: ProofOnly<Int>) -> UnionFind {
 
   var sets = UnionFind()
   each_overlap(spans, spans, row_stride, (i, j, _) => {
-    invariant is_well_formed(sets, spans.size)
     invariant every a in 0..spans.size {
       every b in 0..spans.size {
         if (a < i or b < j) and overlaps(spans[a], spans[b], row_stride) {
@@ -171,6 +162,7 @@ pub fn touching_sets(spans: [Span], layer: ProofOnly<Int>) -> UnionFind {
       }
     }
 
+    // Only spans that are connected have been joined, so no closed set parts one from its set.
     invariant every side: Spots {
       if is_closed(side, spans, layer) {
         every k in 0..spans.size {
@@ -196,7 +188,6 @@ pub fn touching_sets(spans: [Span], layer: ProofOnly<Int>) -> UnionFind {
 // Gives the sets of `0..count` the numbers 0, 1, 2 and so on, in the order of their smallest
 // members, and returns the number of each member's set.
 pub fn numbered(sets: UnionFind, count: Size) -> List<Size> {
-  proved require is_well_formed(sets, count)
   claim result.size == count and (count == 0 or result[0] == 0)
   claim every i in 0..count {
     every j in 0..count {
@@ -206,8 +197,6 @@ pub fn numbered(sets: UnionFind, count: Size) -> List<Size> {
 
   var labels = sets.labels(count), next = 0
   for i in 0..count {
-    invariant labels.size == count and if i == 0 { next == 0 } else { labels[0] == 0 }
-    invariant every k in i..count { labels[k] == sets.smallest_in_set(k) }
     invariant every k in 0..i {
       labels[k] < next and labels[k] == labels[sets.smallest_in_set(k)]
     }

@@ -1,8 +1,8 @@
 // Divides one layer's empty pixels into regions, and links them to the layer below.
 
 import ./regions {
-  Link, Regions, add_link, has_span, is_closed, is_well_formed, numbered, region_is_closed,
-  region_is_whole, span_is_whole, spans_are_apart, spots_of_each, touching_sets,
+  Link, Regions, add_link, has_span, is_closed, numbered, region_is_whole, span_is_whole,
+  spots_of_each, touching_sets,
 }
 import ./shapes { Cell, Shape, span_shape }
 import ./spans {
@@ -10,7 +10,7 @@ import ./spans {
   row_stride,
 }
 import ./spots { Spot, Spots, are_apart, keeps_whole }
-import ./totals { add_to, adding_keeps_totals, are_totals, skipping_keeps_totals }
+import ./totals { add_to, adding_keeps_totals, are_totals }
 
 // The outside begins under the print. That's before any hollow, so it lives on in every join.
 pub const outside = Cell { layer: -1, y: 0, x: 0 }
@@ -63,8 +63,6 @@ pub fn empty_regions(solid: [Span], layer: Int) -> Regions {
   prove every region in 1..space.shapes.size { space.spots(region, layer).are_printable() }
   prove every region in 0..space.shapes.size {
     is_closed(space.spots(region, layer), space.spans, layer)
-  } by {
-    region_is_closed(space, region, layer)
   }
 
   prove every side: Spots {
@@ -124,17 +122,8 @@ fn gap_labels(gaps: [Span], layer: ProofOnly<Int>) -> List<Size> {
   // A gap that runs off the end of a row is outside, as the first gap is.
   var sets = touching_sets(gaps, layer)
   for i, gap in gaps {
-    invariant is_well_formed(sets, gaps.size)
     invariant every k in 0..i {
       if runs_off_row(gaps[k]) { sets.smallest_in_set(k) == 0 }
-    }
-
-    invariant every a in 0..gaps.size {
-      every b in 0..gaps.size {
-        if overlaps(gaps[a], gaps[b], row_stride) {
-          sets.smallest_in_set(a) == sets.smallest_in_set(b)
-        }
-      }
     }
 
     invariant every side: Spots {
@@ -162,16 +151,13 @@ fn hole_shapes(gaps: [Span], labels: [Size], layer: Int) -> List<Shape> {
   claim result.size > 0 and every label in labels { label < result.size }
   claim are_totals(result, 1, parts, labels, gaps.size)
 
-  proof spans_are_apart(gaps, layer)
   var shapes: List<Shape> = [outside_shape]
   for i, gap in gaps {
+    // Each hole's shape is that of its gaps so far.
     invariant are_totals(shapes, 1, parts, labels, i)
     invariant shapes.size > 0 and every done in 0..i { labels[done] < shapes.size }
 
-    if labels[i] == 0 {
-      proof skipping_keeps_totals(shapes, 1, parts, labels, i)
-      continue
-    }
+    if labels[i] == 0 { continue }
 
     spec before = shapes
     shape = span_shape(gap, layer)

@@ -113,10 +113,6 @@ pub fn gaps_around(solid: [Span]) -> List<Span> {
   for done, span in solid {
     invariant gaps.size == done
       and start == if done == 0 { -row_stride } else { solid[done - 1].end }
-    invariant every i in 0..done {
-      gaps[i].end == solid[i].start
-        and gaps[i].start == if i == 0 { -row_stride } else { solid[i - 1].end }
-    }
 
     gaps.push(Span { start, end: span.start })
     start = span.end

@@ -83,25 +83,9 @@ pub proof fn adding_keeps_totals(
 
   label = labels[i]
   so_far = gathered(parts, labels, label, i)
-  prove are_apart(so_far, parts[i]) by { unfold are_all_apart(parts) }
-  prove gathered(parts, labels, label, i + 1) == together(so_far, parts[i])
-  prove every other in 0..after.size {
-    if other != label {
-      gathered(parts, labels, other, i + 1) == gathered(parts, labels, other, i)
-    }
-  }
+  prove are_apart(so_far, parts[i])
 
-  if label >= first {
-    if label == before.size {
-      nothing_gathered(parts, labels, label, i)
-      prove together(so_far, parts[i]) == parts[i] by { unfold together(so_far, parts[i]) }
-    } else {
-      prove describes(before[label], so_far)
-      prove describes(after[label], together(so_far, parts[i])) by {
-        unfold is_union(after[label], before[label], more)
-      }
-    }
-  }
+  if first <= label and label == before.size { nothing_gathered(parts, labels, label, i) }
 }
 
 proof fn nothing_gathered(parts: [Spots], labels: [Int], label: Int, count: Int) {
@@ -121,8 +105,4 @@ pub proof fn skipping_keeps_totals(
   require 0 <= i < labels.size, not first <= labels[i] < shapes.size
   require are_totals(shapes, first, parts, labels, i)
   claim are_totals(shapes, first, parts, labels, i + 1)
-
-  prove every label in max(first, 0)..shapes.size {
-    gathered(parts, labels, label, i + 1) == gathered(parts, labels, label, i)
-  }
 }

@@ -1,4 +1,9 @@
 // Shows that the bodies of empty space are just the print's hollows, layer after layer.
+//
+// A room is the cells of one empty region. Two things stay true of each hollow: it's walled, so
+// nothing that's connected to it was left out, and no walled set divides it, so nothing was put in
+// that isn't connected. No walled set touches the outside's body at all. A hollow that ends is then
+// a cavity, and a set that's sealed can only be made of hollows that have ended.
 
 part of hollows
 
@@ -107,11 +112,9 @@ proof fn space_is_rooms(space: Regions, solid: [Span], print: Print) {
 
   claim are_rooms(rooms_of(space, layer), space.shapes, print)
 
-  unfold is_space_around(space, solid, layer)
   rooms = rooms_of(space, layer)
   prove are_all_apart(rooms)
   rooms_cover_spans(space, layer)
-  prove fill_top_layer(rooms, print)
   prove every a in 0..rooms.size {
     every from: Spot {
       every to: Spot {
@@ -121,16 +124,13 @@ proof fn space_is_rooms(space: Regions, solid: [Span], print: Print) {
       }
     }
   } by {
-    prove lies_in(from, space.spans, layer)
     unfold is_closed(rooms[a], space.spans, layer)
   }
 
-  prove are_unconnected(rooms) by { unfold are_all_apart(rooms) }
+  prove are_unconnected(rooms)
   prove every side: Spots {
     if is_walled(side, print) { is_closed(side, space.spans, layer) and side.are_printable() }
   }
-
-  prove are_undivided(rooms, print)
 }
 
 // `cells` has the cells of each body. Body 0 is the outside, and each other is one hollow.
@@ -151,6 +151,7 @@ spec fn are_hollows(cells: [Spots], bodies: Bodies, rooms: [Spots], print: Print
     }
 }
 
+// The links are between just those rooms that have one cell right above another.
 spec fn link_rooms(links: [Link], below: [Spots], above: [Spots]) -> Bool {
   opaque
   (every link in links {
@@ -175,7 +176,6 @@ proof fn links_are_between_rooms(links: [Link], below: Regions, above: Regions, 
     above.is_measured(1, layer)
   claim link_rooms(links, rooms_of(below, layer - 1), rooms_of(above, layer))
 
-  unfold are_links_between(links, below, above)
   prove every i in 0..below.spans.size {
     every j in 0..above.spans.size {
       spot = Spot { layer, at: max(below.spans[i].start, above.spans[j].start) }
@@ -188,7 +188,7 @@ proof fn links_are_between_rooms(links: [Link], below: Regions, above: Regions, 
   }
 }
 
-// One call of `Hollows.advance`. The rest of this file is about a step that `is_valid`.
+// One call of `Hollows.advance`. The lemmas that take a step are about one that `is_valid`.
 spec data Step {
   print: Print,
   solid: List<Span>,
@@ -236,15 +236,6 @@ proof fn gathered_has(step: Step, body: Int) {
           step.after.successors[b] == body and step.cells[b].has(spot)
         })
   }
-
-  prove every r in 0..step.above.size {
-    step.parts()[r] == step.above[r] and step.after.part_labels()[r] == step.after.labels[r]
-  }
-
-  prove every b in 0..step.cells.size {
-    step.parts()[step.above.size + b] == step.cells[b]
-      and step.after.part_labels()[step.above.size + b] == step.after.successors[b]
-  }
 }
 
 proof fn solid_stays(print: Print, solid: [Span]) {
@@ -258,8 +249,6 @@ proof fn solid_stays(print: Print, solid: [Span]) {
 proof fn was_walled(side: Spots, print: Print, solid: [Span]) {
   require is_walled(side, print.with_layer(solid))
   claim is_walled(side, print)
-
-  solid_stays(print, solid)
 }
 
 // Empty cells that are one above the other end up in the same body.
@@ -270,13 +259,13 @@ proof fn stacked_cells_join(step: Step, b: Int, a: Int, spot: Spot) {
 
   unfold link_rooms(step.links, step.below, step.above)
   unfold are_grouped(step.after.part_labels(), step.links, step.before, step.above_shapes.size)
-  prove any link in step.links { link.below == b and link.above == a }
 }
 
 proof fn outside_lives_on(step: Step) {
   require step.is_valid()
   claim step.after.successors[0] == 0 and step.after.labels[0] == 0
 
+  // The margin before the first row is empty in both layers.
   stacked_cells_join(step, 0, 0, Spot { layer: step.print.layers.size, at: -row_stride })
 }
 
@@ -291,7 +280,6 @@ proof fn room_under(step: Step, spot: Spot) {
   }
 
   unfold fill_top_layer(step.below, step.print)
-  unfold are_all_apart(step.cells)
 }
 
 // What's next to an old hollow is solid, or in the hollow, or in a room of the body that it became.
@@ -302,14 +290,10 @@ proof fn next_to_hollow(step: Step, body: Int, from: Spot, to: Spot) {
     step.above[a].has(to) and step.after.labels[a] == step.after.successors[body]
   }
 
-  solid_stays(step.print, step.solid)
   unfold is_walled(step.cells[body], step.print)
   if to.layer >= step.print.layers.size {
-    prove under(to) == from and from.is_printable() and not step.print.is_solid(from)
     room_under(step, from)
-    prove any a in 0..step.above.size { step.above[a].has(to) } by {
-      unfold fill_top_layer(step.above, step.taller())
-    }
+    prove any a in 0..step.above.size { step.above[a].has(to) }
 
     prove every b in 0..step.below.size {
       every a in 0..step.above.size {
@@ -334,14 +318,9 @@ proof fn next_to_room(step: Step, a: Int, from: Spot, to: Spot) {
     step.cells[body].has(to) and step.after.labels[a] == step.after.successors[body]
   }
 
-  solid_stays(step.print, step.solid)
-  unfold fill_top_layer(step.above, step.taller())
   prove from.is_printable() and from.layer == step.print.layers.size
-  if to.layer == from.layer {
-    prove any other in 0..step.above.size { step.above[other].has(to) }
-    unfold are_unconnected(step.above)
-  } else {
-    prove under(from) == to
+
+  if to.layer != from.layer {
     room_under(step, to)
     prove every b in 0..step.below.size {
       if step.below[b].has(to) {
@@ -361,11 +340,6 @@ proof fn hollows_stay_walled(step: Step, body: Int) {
   outside_lives_on(step)
   gathered_has(step, body)
   solid_stays(step.print, step.solid)
-  prove every spot: Spot {
-    if spots.has(spot) { spot.is_printable() and not step.taller().is_solid(spot) }
-  } by {
-    unfold fill_top_layer(step.above, step.taller())
-  }
 
   prove every from: Spot {
     every to: Spot {
@@ -397,8 +371,6 @@ proof fn parts_are_whole(step: Step, side: Spots) {
   claim are_apart(side, step.parts()[0])
 
   was_walled(side, step.print, step.solid)
-  unfold are_undivided(step.above, step.taller())
-  unfold are_undivided(step.cells, step.print)
 }
 
 proof fn linked_parts_agree(step: Step, side: Spots, link: Link) {
@@ -407,27 +379,22 @@ proof fn linked_parts_agree(step: Step, side: Spots, link: Link) {
   claim are_apart(side, step.parts()[link.above])
     == are_apart(side, step.parts()[step.before.part_below(link, step.above.size)])
 
-  unfold link_rooms(step.links, step.below, step.above)
   prove link.above < step.above.size and link.below < step.below.size
+
   parts_are_whole(step, side)
   solid_stays(step.print, step.solid)
   upper = step.above[link.above]
   lower = step.cells[step.before.labels[link.below]]
-  prove upper == step.parts()[link.above]
-    and lower == step.parts()[step.before.part_below(link, step.above.size)]
-  prove keeps_whole(side, upper) and keeps_whole(side, lower)
   prove every spot: Spot {
     if upper.has(spot) and step.below[link.below].has(under(spot)) {
       side.has(spot) == side.has(under(spot)) and lower.has(under(spot))
     }
   } by {
-    unfold fill_top_layer(step.above, step.taller())
-    unfold fill_top_layer(step.below, step.print)
     unfold is_walled(side, step.taller())
-    prove are_neighbors(spot, under(spot)) and are_neighbors(under(spot), spot)
   }
 }
 
+// A walled set splits the parts without cutting a link, so it divides no body.
 proof fn bodies_stay_whole(step: Step, side: Spots, body: Int) {
   require step.is_valid(), is_walled(side, step.taller())
   claim keeps_whole(side, step.gathered_in(body))
@@ -446,13 +413,9 @@ proof fn bodies_stay_whole(step: Step, side: Spots, body: Int) {
     every j in 0..parts.size {
       if labels[i] == labels[j] { are_apart(side, parts[i]) == are_apart(side, parts[j]) }
     }
-  } by {
-    unfold are_grouped(labels, step.links, step.before, step.above_shapes.size)
-    prove split.sides.get(i) == split.sides.get(j)
   }
 
   parts_are_whole(step, side)
-  prove labels[0] == 0
 }
 
 proof fn parts_fit(step: Step) {
@@ -463,14 +426,6 @@ proof fn parts_fit(step: Step) {
   )
 
   outside_lives_on(step)
-  prove are_all_apart(step.parts()) by {
-    unfold fill_top_layer(step.above, step.taller())
-    unfold are_all_apart(step.above)
-    unfold are_all_apart(step.cells)
-    prove every room in step.above {
-      every spots in step.cells { are_apart(room, spots) }
-    }
-  }
 }
 
 proof fn step_keeps_hollows(step: Step) {
@@ -490,24 +445,6 @@ proof fn step_keeps_hollows(step: Step) {
     bodies_stay_whole(step, side, body)
   }
 
-  prove are_undivided(cells, step.taller())
-  prove every body, spots in cells {
-    every spot: Spot {
-      if spots.has(spot) { spot.layer <= step.print.layers.size }
-    }
-  } by {
-    gathered_has(step, body)
-    unfold fill_top_layer(step.above, step.taller())
-  }
-
-  prove every r, body in step.after.labels {
-    body < cells.size and is_within(step.above[r], cells[body])
-  } by {
-    gathered_has(step, body)
-  }
-
-  prove are_totals(step.after.shapes, 1, step.parts(), step.after.part_labels(), step.parts().size)
-  prove every body in 1..cells.size { describes(step.after.shapes[body], cells[body]) }
   prove every body in 1..cells.size { is_walled(cells[body], step.taller()) } by {
     hollows_stay_walled(step, body)
   }
@@ -571,30 +508,20 @@ proof fn an_ended_body_is_a_new_cavity(step: Step, body: Int) {
   }
 }
 
+// Had the body gone on, the cavity would have a cell in the top layer, with no roof over it.
 proof fn a_sealed_body_ends(step: Step, cavity: Spots, body: Int, spot: Spot) {
   require step.is_valid(), is_sealed(cavity, step.taller()), 0 <= body < step.cells.size
   require cavity.has(spot), step.cells[body].has(spot)
   claim step.after.successors[body] >= step.after.shapes.size
   claim cavity.has(spot_of(step.before.shapes[body].first))
 
-  prove is_walled(cavity, step.taller())
-
   successor = step.after.successors[body]
   bodies_stay_whole(step, cavity, successor)
-  gathered_has(step, successor)
   outside_lives_on(step)
-  prove step.gathered_in(successor).has(spot)
-  prove successor > 0 and body > 0 and is_within(step.gathered_in(successor), cavity)
-  first_is_in(step.before.shapes[body], step.cells[body])
-  prove step.gathered_in(successor).has(spot_of(step.before.shapes[body].first))
   prove every r in 1..step.above.size { step.after.labels[r] != successor } by {
     first = spot_of(step.above_shapes[r].first)
     first_is_in(step.above_shapes[r], step.above[r])
-    prove first.layer == step.print.layers.size by {
-      unfold fill_top_layer(step.above, step.taller())
-    }
 
-    prove step.gathered_in(successor).has(first)
     has_a_roof(cavity, step.taller(), first)
   }
 }
@@ -605,7 +532,6 @@ proof fn a_new_cavity_is_an_ended_body(step: Step, cavity: Spots) {
     step.after.successors[body] >= step.after.shapes.size and cavity.has(spot_of(shape.first))
   }
 
-  solid_stays(step.print, step.solid)
   prove is_sealed(cavity, step.taller()) and not is_sealed(cavity, step.print)
   prove every spot: Spot {
     if cavity.has(spot) { spot.layer < step.print.layers.size }
@@ -622,7 +548,6 @@ proof fn a_new_cavity_is_an_ended_body(step: Step, cavity: Spots) {
       any body in 0..step.cells.size { step.cells[body].has(spot) }
     }
   } by {
-    prove spot.is_printable() and not step.taller().is_solid(spot)
     room_under(step, spot)
   }
 
@@ -651,7 +576,6 @@ proof fn step_reports_cavities(step: Step, changes: [Change]) {
     }
   } by {
     an_ended_body_is_a_new_cavity(step, body)
-    first_is_in(shape, step.cells[body])
   }
 
   prove every cavity: Spots {
@@ -673,10 +597,9 @@ proof fn starts_outside(space: Regions, bodies: Bodies) {
   claim is_tracked(print, space, bodies, rooms_of(space, -1))
 
   space_is_rooms(space, [], print)
-  prove bodies.shapes.size == 1
-  unfold fill_top_layer(rooms_of(space, -1), print)
 }
 
+// What holds of `Hollows` between layers.
 spec fn is_tracked(print: Print, latest: Regions, bodies: Bodies, cells: [Spots]) -> Bool {
   opaque
   layer = print.layers.size - 1

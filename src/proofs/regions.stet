@@ -12,10 +12,7 @@ pub proof fn span_is_whole(side: Spots, spans: [Span], layer: Int, i: Int, at: I
   decreases at - spans[i].start
   claim side.has(Spot { layer, at }) == has_span(side, spans[i], layer)
 
-  if at > spans[i].start {
-    span_is_whole(side, spans, layer, i, at - 1)
-    neighbors_agree(side, spans, Spot { layer, at }, Spot { layer, at: at - 1 })
-  }
+  if at > spans[i].start { span_is_whole(side, spans, layer, i, at - 1) }
 }
 
 proof fn neighbors_agree(side: Spots, spans: [Span], a: Spot, b: Spot) {
@@ -24,8 +21,6 @@ proof fn neighbors_agree(side: Spots, spans: [Span], a: Spot, b: Spot) {
     lies_in(b, spans, a.layer),
     are_neighbors(a, b)
   claim side.has(a) == side.has(b)
-
-  prove are_neighbors(b, a)
 }
 
 proof fn touching_spans_agree(side: Spots, spans: [Span], layer: Int, i: Int, j: Int) {
