@@ -32,6 +32,8 @@ SPEC.md is silent on these. Each has the answer that the library gives today.
 - Any other joint's area is the overlap of its two layers. The first layer's hold on the plate is a
   joint too.
 - An island adds its volume to a neck's load from the layer where it joins. It holds nothing up.
+- Of the joints along one limb, the one with the least load to spare is reported (the lowest, if
+  there's a tie).
 - Once a neck is reported it counts as unbreakable, as does any joint while it shares a load with it.
   So a pillar that's far too long is reported again each time it grows by more than `max_load` layers.
 - There's no edge of the plate: all the space around the solid is outside, as is all above the last

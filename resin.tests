@@ -177,6 +177,19 @@ test "a second neck is found after the first" {
     == ["2: neck of 1 at 0,0,1 carries 5", "5: neck of 1 at 0,0,4 carries 5"]
 }
 
+test "a trunk is still watched after its last branch has been reported" {
+  expect necks_in(["#####", "#...#", "###.#", "###", "###"], 3)
+    == ["2: neck of 1 at 0,0,1 carries 4", "4: neck of 5 at 0,0,0 carries 17"]
+}
+
+test "of two joints that give way together on one limb, the lower is reported" {
+  expect necks_in(["##", "#", "##"], 2) == ["2: neck of 2 at 0,0,0 carries 5"]
+}
+
+test "a piece that's as near to two solids hangs on the earlier one" {
+  expect necks_in([".#//#", "/##"], 2, overhang: 1) == ["1: neck of 1 at 1,0,0 carries 3"]
+}
+
 test "the limit may be anything from none to the most" {
   expect necks_in(["##"], 0) == ["0: neck of 2 at 0,0,0 carries 2"]
   expect necks_in(["##", "#", "####"], u64.max_value()) == []
