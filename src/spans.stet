@@ -54,6 +54,35 @@ pub fn solid_spans(runs: [Run]) -> List<Span> {
   merged(spans)
 }
 
+// There's only one way to write a set of pixels as tidy spans. So `solid_spans` gives the very same
+// list, however those pixels were cut into runs.
+pub proof fn same_pixels_are_same_spans(a: [Span], b: [Span]) {
+  require is_tidy(a), is_tidy(b), every at: Int { covers(a, at) == covers(b, at) }
+  claim a == b
+
+  if a.size > 0 {
+    prove covers(a, a[a.size - 1].end - 1) and covers(a, a[a.size - 1].start)
+  }
+
+  if b.size > 0 {
+    prove covers(b, b[b.size - 1].end - 1) and covers(b, b[b.size - 1].start)
+  }
+
+  if a.size > 0 and b.size > 0 {
+    (last_a, last_b) = (a[a.size - 1], b[b.size - 1])
+    prove last_a.end == last_b.end
+    prove last_a.start <= last_b.start by {
+      if last_a.start > last_b.start { prove covers(b, last_a.start - 1) }
+    }
+
+    prove last_b.start <= last_a.start by {
+      if last_b.start > last_a.start { prove covers(a, last_b.start - 1) }
+    }
+
+    same_pixels_are_same_spans(a[..a.size - 1], b[..b.size - 1])
+  }
+}
+
 spec fn starts_rise(spans: [Span]) -> Bool {
   every i in 0..spans.size {
     every j in i..spans.size { spans[i].start <= spans[j].start }

@@ -1,7 +1,7 @@
 // Compares the library with the plain model, on small prints of every density.
 
 import random { Rng }
-import resin { Event, Inspector, Settings }
+import resin { Event, Inspector, Run, Settings }
 import ./model { Print, expected_events, is_outside, shape_of, spaces_through }
 import ./prints { random_print, untidy_runs }
 
@@ -45,4 +45,23 @@ test "the cavities are just the spaces that a bath around the finished print can
     expect in_any_order(events.filter(event => event is :sealed_cavity(_)))
       == in_any_order(trapped.map(space => Event.sealed_cavity(shape_of(space))))
   }
+}
+
+// The model has no say in which necks are reported, or in the order within a stage.
+test "the events are the very same however the pixels are cut into runs" (seed: u64) {
+  var rng = random.new(seed)
+  print = random_print(edit rng, columns: 16, rows: 12, layers: 12)
+  settings = Settings { overhang: u32(rng.below(3)), max_load: u64(rng.below(12)) }
+  var tidy = Inspector(settings), untidy = Inspector(settings)
+  for layer in 0..print.layers {
+    pixels = print.solid_in(layer)
+      .map(cell => Run { y: u32(cell.y), start: u32(cell.x), end: u32(cell.x + 1) })
+
+    // A run with no pixels may lie anywhere.
+    x = u32(rng.below(17))
+    runs = untidy_runs(print, layer, edit rng) + [Run { y: u32(rng.below(13)), start: x, end: x }]
+    expect untidy.push_layer(runs) == tidy.push_layer(pixels)
+  }
+
+  expect untidy.finish() == tidy.finish()
 }
