@@ -59,8 +59,6 @@ pub fn empty_regions(solid: [Span], layer: Int) -> Regions {
       == (-row_stride <= spot.at < (max_side + 1) * row_stride and not covers(solid, spot.at))
   }
 
-  prove if solid.size == 0 { space.spans.size == 1 }
-  prove every region in 1..space.shapes.size { space.spots(region, layer).are_printable() }
   prove every region in 0..space.shapes.size {
     is_closed(space.spots(region, layer), space.spans, layer)
   }

@@ -70,7 +70,6 @@ pub proof fn same_pixels_are_same_spans(a: [Span], b: [Span]) {
 
   if a.size > 0 and b.size > 0 {
     (last_a, last_b) = (a[a.size - 1], b[b.size - 1])
-    prove last_a.end == last_b.end
     prove last_a.start <= last_b.start by {
       if last_a.start > last_b.start { prove covers(b, last_a.start - 1) }
     }

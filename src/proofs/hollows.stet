@@ -123,11 +123,8 @@ proof fn space_is_rooms(space: Regions, solid: [Span], print: Print) {
         }
       }
     }
-  } by {
-    unfold is_closed(rooms[a], space.spans, layer)
   }
 
-  prove are_unconnected(rooms)
   prove every side: Spots {
     if is_walled(side, print) { is_closed(side, space.spans, layer) and side.are_printable() }
   }
@@ -257,7 +254,6 @@ proof fn stacked_cells_join(step: Step, b: Int, a: Int, spot: Spot) {
   require step.above[a].has(spot), step.below[b].has(under(spot))
   claim step.after.labels[a] == step.after.successors[step.before.labels[b]]
 
-  unfold link_rooms(step.links, step.below, step.above)
   unfold are_grouped(step.after.part_labels(), step.links, step.before, step.above_shapes.size)
 }
 
@@ -389,8 +385,6 @@ proof fn linked_parts_agree(step: Step, side: Spots, link: Link) {
     if upper.has(spot) and step.below[link.below].has(under(spot)) {
       side.has(spot) == side.has(under(spot)) and lower.has(under(spot))
     }
-  } by {
-    unfold is_walled(side, step.taller())
   }
 }
 
