@@ -156,6 +156,12 @@ test "an ankle and a knee share a load, though they're in different layers" {
   expect necks_in(figure, 13) == ["6: neck of 2 at 0,0,1 carries 28"]
 }
 
+test "so do an ankle and a hip that barely touches the other leg" {
+  figure = ["#########", "..#...###", ".###..###", "#######", "#######", "#######"]
+  expect necks_in(figure, 13) == []
+  expect necks_in(figure, 12) == ["5: neck of 2 at 2,0,1 carries 25"]
+}
+
 test "a thin arm isn't hidden by a thick trunk beside it" {
   expect necks_in(["#########", "#####...#", "#####.###", "#####.###"], 6)
     == ["3: neck of 1 at 8,0,1 carries 7"]
@@ -170,6 +176,13 @@ test "an island has no neck, but loads the limb that it joins" {
   expect necks_in(["", "#", "####", "####"], 2) == []
   expect necks_in(["####", "#.....", "#.####", "#.####", "###"], 13)
     == ["4: neck of 1 at 0,0,1 carries 14"]
+}
+
+test "an island doesn't hold up the arm that joins it" {
+  // The arm rests on one cell of the body, and on all five of the sword.
+  figure = ["#####", "#####..#####", "....########"]
+  expect necks_in(figure, 13) == []
+  expect necks_in(figure, 12) == ["2: neck of 1 at 4,0,2 carries 13"]
 }
 
 test "a second neck is found after the first" {
