@@ -99,7 +99,7 @@ pub fn holds_through(print: Print, last_layer: Int, overhang: Int) -> List<Hold>
 // A cell, and the one in the layer below that holds it.
 pub data Hold { above: Cell, below: Cell }
 
-fn holds_of(print: Print, region: [Cell], overhang: Int) -> List<Hold> {
+pub fn holds_of(print: Print, region: [Cell], overhang: Int) -> List<Hold> {
   var holds = List<Hold>()
   for below in print.solid_in(region[0].layer - 1) {
     for above in region {

@@ -1,9 +1,9 @@
 // The library keeps only some of the cuts that it could, so there's no one list of necks to expect.
-// These check the two things that it promises, on the whole print, by trying every cut.
+// These check the things that it promises, on the whole print, by trying every cut.
 
 import random
-import resin { Cell, Inspector, Neck, Settings }
-import ./model { Hold, Print, components, holds_through, shape_of }
+import resin { Cell, Inspector, Neck, Run, Settings }
+import ./model { Hold, Print, components, holds_of, holds_through, shape_of }
 import ./prints { random_print, untidy_runs }
 
 data Report { layer: Int, neck: Neck }
@@ -37,6 +37,97 @@ test "every neck is real, and no overloaded level is passed" (seed: u64) {
   }
 }
 
+// It takes two forks for the library to lose a cut, so with one it has to find them all.
+test "in a print with one fork, no overloaded part is passed, whatever layers its joint is in" (
+  seed: u64,
+) {
+  var rng = random.new(seed)
+  for rows in [1, 1, 2, 2, 3, 3] {
+    overhang = rng.below(3)
+    rough = random_print(edit rng, columns: 12 - 2 * rows, rows, layers: 3 + rng.below(5))
+    print = with_one_fork(rough, overhang)
+
+    // A part has to hold at every layer, and not only once the print is done.
+    var limit = 0, standing = List<List<Cell>>()
+    for layer in 0..print.layers {
+      holds = holds_through(print, layer, overhang)
+      pieces = components(print.solid_through(layer), holds).filter(piece => piece[0].layer == 0)
+      for piece in pieces {
+        limit = max(limit, least_safe_limit(Set(), regions_in(piece), holds))
+      }
+
+      standing.push(pieces.flat_map(piece => piece))
+    }
+
+    for report in reports_of(print, overhang, limit) {
+      expect not standing[report.layer].has(report.neck.joint.first)
+    }
+
+    if limit > 0 {
+      expect reports_of(print, overhang, limit - 1)
+        .any(report => standing[print.layers - 1].has(report.neck.joint.first))
+    }
+  }
+}
+
+fn reports_of(print: Print, overhang: Int, max_load: Int) -> List<Report> {
+  var inspector = Inspector(Settings { overhang: u32(overhang), max_load: u64(max_load) })
+  var reports = List<Report>()
+  for layer in 0..print.layers {
+    runs = print.solid_in(layer)
+      .map(cell => Run { y: u32(cell.y), start: u32(cell.x), end: u32(cell.x + 1) })
+
+    for event in inspector.push_layer(runs) {
+      if event is :overloaded_neck(neck) { reports.push(Report { layer, neck }) }
+    }
+  }
+
+  reports
+}
+
+// A fork is a region that holds several others. This leaves out each region that would make a
+// second.
+fn with_one_fork(rough: Print, overhang: Int) -> Print {
+  var print = Print { ..rough, solid: Set.of(rough.solid_in(0)) }, has_fork = false
+  for layer in 1..rough.layers {
+    below = components(print.solid_in(layer - 1), [])
+    var held_counts = List.filled(below.size, 0)
+    for region in components(rough.solid_in(layer), []) {
+      holds = holds_of(print, region, overhang)
+      counts = List.filled_by(below.size, i => {
+        held_counts[i] + if holds.any(hold => below[i].has(hold.below)) { 1 } else { 0 }
+      })
+
+      if counts.count(count => count > 1) > if has_fork { 0 } else { 1 } { continue }
+      held_counts = counts
+      print.solid.extend(region)
+    }
+
+    has_fork = has_fork or held_counts.any(count => count > 1)
+  }
+
+  print
+}
+
+// The least `max_load` that holds every part that can be made by adding some of these regions.
+fn least_safe_limit(part: Set<Cell>, regions: [List<Cell>], holds: [Hold]) -> Int {
+  region = regions.first()
+    else return if part.is_empty() { 0 } else { part.size.ceil_div(joint_of(part, holds).size) }
+
+  limit = least_safe_limit(part.union(Set.of(region)), regions[1..], holds)
+  if rests_on(part, region, holds) { return limit }
+  max(limit, least_safe_limit(part, regions[1..], holds))
+}
+
+// Lowest first.
+fn regions_in(piece: [Cell]) -> List<List<Cell>> {
+  piece.chunks_by(cell => cell.layer).list().flat_map(layer => components(layer, []))
+}
+
+fn rests_on(part: Set<Cell>, region: [Cell], holds: [Hold]) -> Bool {
+  holds.any(hold => part.has(hold.below) and region.has(hold.above))
+}
+
 // The layers of a piece on the plate under which a level cut frees a part that's too heavy for it.
 fn overloaded_levels(piece: [Cell], holds: [Hold], max_load: Int) -> List<Int> {
   var levels = List<Int>()
@@ -65,8 +156,7 @@ fn joint_of(part: Set<Cell>, holds: [Hold]) -> List<Cell> {
 fn is_real(neck: Neck, print: Print, last_layer: Int, holds: [Hold]) -> Bool {
   for piece in components(print.solid_through(last_layer), holds) {
     if not piece.has(neck.joint.first) { continue }
-    regions = piece.chunks_by(cell => cell.layer).list().flat_map(layer => components(layer, []))
-    return can_complete(Set(), regions, neck, holds)
+    return can_complete(Set(), regions_in(piece), neck, holds)
   }
 
   false
@@ -82,7 +172,6 @@ fn can_complete(part: Set<Cell>, regions: [List<Cell>], neck: Neck, holds: [Hold
   region = regions.first()
     else return part.size == neck.load and joint.size > 0 and shape_of(joint) == neck.joint
 
-  rests_on_part = holds.any(hold => part.has(hold.below) and region.has(hold.above))
   can_complete(part.union(Set.of(region)), regions[1..], neck, holds)
-    or (not rests_on_part and can_complete(part, regions[1..], neck, holds))
+    or (not rests_on(part, region, holds) and can_complete(part, regions[1..], neck, holds))
 }
