@@ -182,11 +182,11 @@ export fn Inspector.push_layer(edit self, runs: [Run]) -> List<Event> {
   }
 
   held = find_support(@solid, solid, @layer, @settings.overhang)
-  pieces = @pieces.advance(solid.shapes, held.links)
-  necks = @necks.advance(solid.shapes, held, @layer, @settings.max_load)
+  pieces = @pieces.advance(solid.shapes, held.joints.keys())
+  necks = @necks.advance(solid.shapes, held.joints, @layer, @settings.max_load)
   hollows = @hollows.advance(solid.spans, @layer)
 
-  var events = solid_events(solid.shapes, held.joints, pieces, necks)
+  var events = solid_events(solid.shapes, held.is_held, pieces, necks)
   add_hollow_events(edit events, hollows)
 
   @solid = solid
@@ -229,29 +229,22 @@ export fn Inspector.finish(take self) -> List<Event> {
   events
 }
 
-fn solid_events(
-  regions: [Shape],
-  joints: [Shape?],
-  pieces: [Change],
-  necks: [Neck],
-) -> List<Event> {
-  proved require joints.size == regions.size
+fn solid_events(regions: [Shape], is_held: [Bool], pieces: [Change], necks: [Neck]) -> List<Event> {
+  proved require is_held.size == regions.size
   claim are_in_order(result)
-  claim every i, joint in joints {
-    joint is not none or result.has(:unsupported_start(regions[i]))
-  }
+  claim every i, region in regions { is_held[i] or result.has(:unsupported_start(region)) }
 
   claim every event in result {
     match event {
-      :unsupported_start(shape) => any i, joint in joints { joint is none and regions[i] == shape }
+      :unsupported_start(shape) => any i, region in regions { not is_held[i] and region == shape }
       :overloaded_neck(neck) => necks.has(neck)
       else => stage_of(event) == 1
     }
   }
 
   var events = List<Event>()
-  for region, joint in joints {
-    if joint is none { events.push(:unsupported_start(regions[region])) }
+  for i, region in regions {
+    if not is_held[i] { events.push(:unsupported_start(region)) }
   }
 
   for change in pieces {

@@ -8,11 +8,13 @@
 //
 // When a new region rests on two limbs, they share the load from then on. Their paths to the root
 // are zipped together, and the weakest cuts of the two sides are added, even if they're in
-// different layers. So a figure with one thin ankle and one thin knee is judged by those two.
+// different layers. So a figure with one thin ankle and one thin knee is judged by those two. If
+// both paths pass a fork, each limb is only paired with those that it's level with, since a tree
+// has no place for the other pairs.
 
 import graph { UnionFind }
+import ./regions { Link }
 import ./shapes { Shape, combined }
-import ./support { Support }
 
 // A joint, and what hangs on it.
 pub data Neck {
@@ -46,15 +48,24 @@ pub fn Necks.new() -> Necks { Necks {} }
 pub fn Necks.advance(
   edit self,
   regions: [Shape],
-  held: Support,
+  joints: Map<Link, Shape>,
   layer: Int,
   max_load: u64,
 ) -> List<Neck> {
   claim every neck in result { neck.load > max_load * neck.joint.volume }
 
+  // Each joint first lengthens the limb that it rests on. So a side that's weakest right here is
+  // zipped as such, and a joint on an island gives way to the island's floating cut.
+  for link, joint in joints {
+    parent = @first_leaf + link.below
+    @limbs.push(Limb { top: layer, parent, weakest: Cut { joint, load: 0 } })
+  }
+
+  @prune(joints.size, max_load)
+
   var fused = UnionFind(), seats = List<Size?>.filled(regions.size, none)
-  for link in held.links {
-    leaf = @first_leaf + link.below
+  for i, link in joints.keys() {
+    leaf = @first_leaf + i
     if seats[link.above] is some(seat) {
       zip(edit @limbs, edit fused, seat, leaf)
     } else {
@@ -64,13 +75,19 @@ pub fn Necks.advance(
 
   for edit limb in @limbs { limb.parent = limb.parent.map(parent => fused.find(parent)) }
   for region, seat in seats {
-    parent = seat.map(leaf => fused.find(leaf))
-    @limbs.push(Limb { top: layer, parent, weakest: Cut { joint: held.joints[region], load: 0 } })
+    @limbs.push(
+      if seat is some(leaf) {
+        // The seat has the region's cut already, and pruning makes one limb of the two.
+        Limb { top: layer, parent: fused.find(leaf), weakest: none }
+      } else {
+        joint = if layer == 0 { some(regions[region]) } else { none }
+        Limb { top: layer, parent: none, weakest: Cut { joint, load: 0 } }
+      }
+    )
   }
 
-  growth = add_loads(edit @limbs, regions)
-  @limbs = pruned(@limbs, growth, max_load)
-  @first_leaf = @limbs.size - regions.size
+  @prune(regions.size, max_load)
+  add_loads(edit @limbs, regions)
 
   var necks = List<Neck>()
   for edit limb in @limbs {
@@ -135,48 +152,44 @@ fn side_by_side(left: Cut?, right: Cut?) -> Cut? {
   Cut { joint, load: a.load + b.load }
 }
 
-// What the latest layer added to a limb. One that gained no cells has ended.
-data Growth { cells: Int = 0, live_children: Int = 0 }
-
 // Hangs each of the regions, whose leaves are the last limbs, on every limb under it.
-fn add_loads(edit limbs: [Limb], regions: [Shape]) -> List<Growth> {
-  var growth = List.filled(limbs.size - regions.size, Growth {})
-  for region in regions { growth.push(Growth { cells: region.volume }) }
-
+fn add_loads(edit limbs: [Limb], regions: [Shape]) {
+  var added = List.filled(limbs.size - regions.size, 0) + regions.map(region => region.volume)
   for i in reverse 0..limbs.size {
-    cells = growth[i].cells
-    if cells == 0 { continue }
-    if edit limbs[i].weakest is some(cut) { cut.load += cells }
-    if limbs[i].parent is some(parent) {
-      growth[parent].cells += cells
-      growth[parent].live_children += 1
-    }
+    if edit limbs[i].weakest is some(cut) { cut.load += added[i] }
+    if limbs[i].parent is some(parent) { added[parent] += added[i] }
   }
-
-  growth
 }
 
-// Drops the limbs that have ended, and merges each that no longer forks into its child.
-fn pruned(take limbs: List<Limb>, growth: [Growth], max_load: u64) -> List<Limb> {
-  var kept = List<Limb>(), new_indexes = List<Size>.filled(limbs.size, 0)
-  for i in 0..limbs.size {
-    if growth[i].cells == 0 { continue }
-    if limbs[i].parent is some(parent) {
-      if growth[parent].live_children == 1 {
-        limbs[i].weakest = weaker(limbs[parent].weakest, limbs[i].weakest, max_load)
-        limbs[i].parent = limbs[parent].parent
+// Makes the last limbs the leaves. Drops each limb that leads to none of them, and merges each that
+// no longer forks into its child.
+fn Necks.prune(edit self, leaf_count: Size, max_load: u64) {
+  first_leaf = @limbs.size - leaf_count
+  var branches = List.filled(@limbs.size, 0)
+  for i in reverse 0..@limbs.size {
+    is_live = i >= first_leaf or branches[i] > 0
+    if is_live and @limbs[i].parent is some(parent) { branches[parent] += 1 }
+  }
+
+  var kept = List<Limb>(), new_indexes = List<Size>.filled(@limbs.size, 0)
+  for i in 0..@limbs.size {
+    if i < first_leaf and branches[i] == 0 { continue }
+    if @limbs[i].parent is some(parent) {
+      if branches[parent] == 1 {
+        @limbs[i].weakest = weaker(@limbs[parent].weakest, @limbs[i].weakest, max_load)
+        @limbs[i].parent = @limbs[parent].parent
       } else {
-        limbs[i].parent = new_indexes[parent]
+        @limbs[i].parent = new_indexes[parent]
       }
     }
 
-    if growth[i].live_children != 1 {
+    if branches[i] != 1 {
       new_indexes[i] = kept.size
-      kept.push(limbs[i])
+      kept.push(@limbs[i])
     }
   }
 
-  kept
+  self = Necks { first_leaf: kept.size - leaf_count, limbs: kept }
 }
 
 // The cut that will give way first, or the lower one if they tie.

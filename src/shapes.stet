@@ -114,8 +114,3 @@ pub fn combined(a: Shape, b: Shape) -> Shape {
     },
   }
 }
-
-// Adds to a set that may be empty so far.
-pub fn extended(so_far: Shape?, more: Shape) -> Shape {
-  if so_far is some(shape) { combined(shape, more) } else { more }
-}

@@ -1,15 +1,15 @@
 // Finds what holds up each solid region of a layer.
 
-import ./regions { Link, Regions, add_link }
-import ./shapes { Shape, extended, span_shape }
+import ./regions { Link, Regions }
+import ./shapes { Shape, combined, span_shape }
 import ./reach { Reach, is_in_reach, overlap_is_in_reach, shorter, shortest_reach }
 import ./spans { Span, each_overlap, is_solid_layer }
 
 pub data Support {
-  // Which regions below hold which regions above.
-  links: List<Link>,
-  // For each region above, the cells by which it's held. It's none if nothing holds the region.
-  joints: List<Shape?>,
+  // The cells by which a region below holds a region above, for each pair that's linked.
+  joints: Map<Link, Shape>,
+  // For each region above, whether a joint or the plate holds it.
+  is_held: List<Bool>,
 }
 
 pub spec fn is_supported(region: Int, above: Regions, below: [Span], overhang: Int) -> Bool {
@@ -22,25 +22,31 @@ pub spec fn is_supported(region: Int, above: Regions, below: [Span], overhang: I
 // the nearest solid pixel below, if that's within the overhang, and is held by one cell.
 pub fn find_support(below: Regions, above: Regions, layer: Int, overhang: u32) -> Support {
   proved require is_solid_layer(below.spans), is_solid_layer(above.spans)
-  claim result.joints.size == above.shapes.size
-  claim every region, joint in result.joints {
-    (joint is not none) == (layer == 0 or is_supported(region, above, below.spans, overhang))
+  claim result.is_held.size == above.shapes.size
+  claim every region, is_held in result.is_held {
+    is_held == (layer == 0 or is_supported(region, above, below.spans, overhang))
   }
 
   if layer == 0 {
-    return Support { links: [], joints: above.shapes.map(shape => some(shape)) }
+    return Support { joints: Map(), is_held: List.filled(above.shapes.size, true) }
   }
 
-  var links = List<Link>(), joints = List<Shape?>.filled(above.shapes.size, none)
+  var joints = Map<Link, Shape>(), is_held = List.filled(above.shapes.size, false)
   each_overlap(below.spans, above.spans, 0, (i, j, shared) => {
-    invariant every r, joint in joints {
-      joint is none or is_supported(r, above, below.spans, overhang)
+    invariant every r in 0..is_held.size {
+      not is_held[r] or is_supported(r, above, below.spans, overhang)
     }
 
     proof overlap_is_in_reach(above.spans[j], below.spans, i, shared.start, overhang)
-    region = above.labels[j]
-    add_link(edit links, Link { below: below.labels[i], above: region })
-    joints[region] = extended(joints[region], span_shape(shared, layer))
+    link = Link { below: below.labels[i], above: above.labels[j] }
+    cells = span_shape(shared, layer)
+    if edit joints.get(link) is some(joint) {
+      joint = combined(joint, cells)
+    } else {
+      joints[link] = cells
+    }
+
+    is_held[link.above] = true
   })
 
   var reaches = List<Reach?>.filled(above.shapes.size, none)
@@ -51,23 +57,24 @@ pub fn find_support(below: Regions, above: Regions, layer: Int, overhang: u32) -
 
     invariant every done in 0..j {
       r = above.labels[done]
-      r < joints.size
+      r < is_held.size
         and if is_in_reach(above.spans[done], below.spans, overhang) {
-          joints[r] is not none or reaches[r] is not none
+          is_held[r] or reaches[r] is not none
         }
     }
 
     region = above.labels[j]
-    if joints[region] is none and shortest_reach(span, below.spans, overhang) is some(reach) {
+    if not is_held[region] and shortest_reach(span, below.spans, overhang) is some(reach) {
       reaches[region] = shorter(reaches[region], reach)
     }
   }
 
   for region, shortest in reaches {
     some(reach) = shortest else continue
-    links.push(Link { below: below.labels[reach.span_index], above: region })
-    joints[region] = span_shape(Span { start: reach.from, end: reach.from + 1 }, layer)
+    link = Link { below: below.labels[reach.span_index], above: region }
+    joints[link] = span_shape(Span { start: reach.from, end: reach.from + 1 }, layer)
+    is_held[region] = true
   }
 
-  Support { links, joints }
+  Support { joints, is_held }
 }
