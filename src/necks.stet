@@ -117,8 +117,6 @@ fn zip(edit limbs: [Limb], edit fused: UnionFind, left_leaf: Size, right_leaf: S
     if child is some(above) { limbs[above].parent = limb }
     child = limb
   }
-
-  if child is some(above) { limbs[above].parent = left }
 }
 
 fn top_of(limbs: [Limb], at: Size?) -> Int {
