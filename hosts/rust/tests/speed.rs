@@ -30,3 +30,33 @@ fn leaning_fins_take_no_longer_at_the_largest_overhang() {
     };
     assert_no_slower_at_largest_overhang(&[fins(0), fins(1)], 1);
 }
+
+#[test]
+fn no_print_is_slowed_by_more_overhang_than_it_needs() {
+    let mut state = 1u64;
+    let mut below = |limit: u32| {
+        state = state.wrapping_mul(6364136223846793005).wrapping_add(1442695040888963407);
+        (state >> 33) as u32 % limit
+    };
+
+    // Each print is of scattered blocks, from specks to long fins, and from crowded to far apart.
+    for _ in 0..16 {
+        let (columns, rows) = (1000 << below(5), 1000 << below(3));
+        let (widest, tallest) = (1 << below(5), 1 << below(11));
+        let mut layers = vec![Vec::new(); 3];
+        for runs in &mut layers {
+            while runs.len() < 10_000 {
+                let (start, top) = (below(columns), below(rows));
+                let end = start + 1 + below(widest);
+                runs.extend((top..=top + below(tallest)).map(|y| Run { y, start, end }));
+            }
+        }
+
+        let has_island = |&overhang: &u32| {
+            inspect(&layers, overhang).iter().any(|event| matches!(event, Event::UnsupportedStart(_)))
+        };
+        let enough = (0..).map(|power| 1 << power).find(|overhang| !has_island(overhang)).unwrap();
+        assert_no_slower_at_largest_overhang(&layers, enough);
+        assert_eq!(inspect(&layers, enough), inspect(&layers, u32::MAX));
+    }
+}
