@@ -62,7 +62,7 @@ pub fn shortest_reach(span: Span, below: [Span], overhang: u32) -> Reach? {
     if next == below.size { break }
     best = shorter(best, reach_to(span, below, next))
 
-    // Empty rows are skipped, so that a huge overhang doesn't take long.
+    // Empty rows are skipped.
     row = max(row + 1, row_of(below[next].start))
   }
 

@@ -49,32 +49,67 @@ pub fn find_support(below: Regions, above: Regions, layer: Int, overhang: u32) -
     is_held[link.above] = true
   })
 
-  var reaches = List<Reach?>.filled(above.shapes.size, none)
+  // A search takes time for each row in its radius, so it starts small and doubles. Then it goes
+  // less than twice as far as a region's nearest support, however large the overhang is.
+  var radius = min(overhang, first_radius)
+  loop {
+    invariant radius <= overhang and is_held.size == above.shapes.size
+    invariant every r in 0..is_held.size {
+      not is_held[r] or is_supported(r, above, below.spans, overhang)
+    }
+
+    proof wider_reach_supports(above, below.spans, radius, overhang)
+    for region, shortest in shortest_reaches(below.spans, above, is_held, radius) {
+      some(reach) = shortest else continue
+      link = Link { below: below.labels[reach.span_index], above: region }
+      joints[link] = span_shape(Span { start: reach.from, end: reach.from + 1 }, layer)
+      is_held[region] = true
+    }
+
+    if radius == overhang or not is_held.has(false) { return Support { joints, is_held } }
+    radius = u32(min(2 * Int(radius), overhang))
+  }
+}
+
+// The usual overhangs are no more than this, and so take one search.
+const first_radius = 4
+
+// Returns the shortest step down from each region that isn't held yet, if it has one in the radius.
+fn shortest_reaches(below: [Span], above: Regions, is_held: [Bool], radius: u32) -> List<Reach?> {
+  proved require is_solid_layer(below), is_solid_layer(above.spans)
+  claim result.size == is_held.size
+  claim every region, reach in result {
+    (reach is not none) == (not is_held[region] and is_supported(region, above, below, radius))
+  }
+
+  var reaches = List<Reach?>.filled(is_held.size, none)
   for j, span in above.spans {
     invariant every r, reach in reaches {
-      reach is none or is_supported(r, above, below.spans, overhang)
+      reach is none or (not is_held[r] and is_supported(r, above, below, radius))
     }
 
     invariant every done in 0..j {
       r = above.labels[done]
       r < is_held.size
-        and if is_in_reach(above.spans[done], below.spans, overhang) {
+        and if is_in_reach(above.spans[done], below, radius) {
           is_held[r] or reaches[r] is not none
         }
     }
 
     region = above.labels[j]
-    if not is_held[region] and shortest_reach(span, below.spans, overhang) is some(reach) {
+    if not is_held[region] and shortest_reach(span, below, radius) is some(reach) {
       reaches[region] = shorter(reaches[region], reach)
     }
   }
 
-  for region, shortest in reaches {
-    some(reach) = shortest else continue
-    link = Link { below: below.labels[reach.span_index], above: region }
-    joints[link] = span_shape(Span { start: reach.from, end: reach.from + 1 }, layer)
-    is_held[region] = true
+  reaches
+}
+
+proof fn wider_reach_supports(above: Regions, below: [Span], radius: Int, overhang: Int) {
+  require 0 <= radius <= overhang
+  claim every region: Int {
+    if is_supported(region, above, below, radius) { is_supported(region, above, below, overhang) }
   }
 
-  Support { joints, is_held }
+  prove radius * radius <= overhang * overhang
 }

@@ -1,7 +1,7 @@
 // Compares the library with the plain model, on small prints of every density.
 
 import random { Rng }
-import resin { Event, Inspector, Run, Settings }
+import resin { Cell, Event, Inspector, Run, Settings }
 import ./model { Print, expected_events, is_outside, shape_of, spaces_through }
 import ./prints { random_print, untidy_runs }
 
@@ -16,16 +16,28 @@ fn in_any_order(events: [Event]) -> List<Text> { events.map(event => "{event}").
 test "each layer shows what the model finds by keeping every cell" (seed: u64) {
   var rng = random.new(seed)
   for overhang in 0..4 {
-    print = square_print(edit rng)
-    var inspector = Inspector(Settings { overhang: u32(overhang), max_load: u64.max_value() })
-    for layer in 0..print.layers {
-      events = inspector.push_layer(untidy_runs(print, layer, edit rng))
-      expect in_any_order(events) == in_any_order(expected_events(print, layer, overhang))
-    }
-
-    last_events = inspector.finish()
-    expect in_any_order(last_events) == in_any_order(expected_events(print, print.layers, overhang))
+    expect_models_events(square_print(edit rng), overhang, edit rng)
   }
+}
+
+test "so does each layer of a few specks, whose supports are far away" (seed: u64) {
+  var rng = random.new(seed), print = Print { side: 20, layers: 3, solid: Set() }
+  for _ in 0..8 {
+    print.solid.add(Cell { layer: rng.below(3), y: rng.below(20), x: rng.below(20) })
+  }
+
+  expect_models_events(print, 4 + rng.below(20), edit rng)
+}
+
+fn expect_models_events(print: Print, overhang: Int, edit rng: Rng) {
+  var inspector = Inspector(Settings { overhang: u32(overhang), max_load: u64.max_value() })
+  for layer in 0..print.layers {
+    events = inspector.push_layer(untidy_runs(print, layer, edit rng))
+    expect in_any_order(events) == in_any_order(expected_events(print, layer, overhang))
+  }
+
+  last_events = inspector.finish()
+  expect in_any_order(last_events) == in_any_order(expected_events(print, print.layers, overhang))
 }
 
 // This asks only about the finished print, and not about what was known at each layer.

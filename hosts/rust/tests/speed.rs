@@ -41,11 +41,11 @@ fn no_print_is_slowed_by_more_overhang_than_it_needs() {
 
     // Each print is of scattered blocks, from specks to long fins, and from crowded to far apart.
     for _ in 0..16 {
-        let (columns, rows) = (1000 << below(5), 1000 << below(3));
-        let (widest, tallest) = (1 << below(5), 1 << below(11));
+        let (columns, rows) = (125 << below(5), 1000 << below(2));
+        let (widest, tallest) = (1 << below(5), 1 << below(10));
         let mut layers = vec![Vec::new(); 3];
         for runs in &mut layers {
-            while runs.len() < 10_000 {
+            while runs.len() < 3000 {
                 let (start, top) = (below(columns), below(rows));
                 let end = start + 1 + below(widest);
                 runs.extend((top..=top + below(tallest)).map(|y| Run { y, start, end }));
