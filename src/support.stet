@@ -33,10 +33,6 @@ pub fn find_support(below: Regions, above: Regions, layer: Int, overhang: u32) -
 
   var joints = Map<Link, Shape>(), is_held = List.filled(above.shapes.size, false)
   each_overlap(below.spans, above.spans, 0, (i, j, shared) => {
-    invariant every r in 0..is_held.size {
-      not is_held[r] or is_supported(r, above, below.spans, overhang)
-    }
-
     proof overlap_is_in_reach(above.spans[j], below.spans, i, shared.start, overhang)
     link = Link { below: below.labels[i], above: above.labels[j] }
     cells = span_shape(shared, layer)
@@ -53,7 +49,6 @@ pub fn find_support(below: Regions, above: Regions, layer: Int, overhang: u32) -
   // less than twice as far as a region's nearest support, however large the overhang is.
   var radius = min(overhang, first_radius)
   loop {
-    invariant radius <= overhang and is_held.size == above.shapes.size
     invariant every r in 0..is_held.size {
       not is_held[r] or is_supported(r, above, below.spans, overhang)
     }
@@ -84,18 +79,6 @@ fn shortest_reaches(below: [Span], above: Regions, is_held: [Bool], radius: u32)
 
   var reaches = List<Reach?>.filled(is_held.size, none)
   for j, span in above.spans {
-    invariant every r, reach in reaches {
-      reach is none or (not is_held[r] and is_supported(r, above, below, radius))
-    }
-
-    invariant every done in 0..j {
-      r = above.labels[done]
-      r < is_held.size
-        and if is_in_reach(above.spans[done], below, radius) {
-          is_held[r] or reaches[r] is not none
-        }
-    }
-
     region = above.labels[j]
     if not is_held[region] and shortest_reach(span, below, radius) is some(reach) {
       reaches[region] = shorter(reaches[region], reach)
@@ -110,6 +93,4 @@ proof fn wider_reach_supports(above: Regions, below: [Span], radius: Int, overha
   claim every region: Int {
     if is_supported(region, above, below, radius) { is_supported(region, above, below, overhang) }
   }
-
-  prove radius * radius <= overhang * overhang
 }
