@@ -178,6 +178,15 @@ test "an island has no neck, but loads the limb that it joins" {
     == ["4: neck of 1 at 0,0,1 carries 14"]
 }
 
+test "a branch of an island may have a neck" {
+  expect necks_in(["", "#####", "#...#", "#..####"], 4) == ["3: neck of 1 at 4,0,2 carries 5"]
+}
+
+test "a pillar may be in two necks, if it shares a load with a limb that forks" {
+  expect necks_in(["#..###", "#..###", "#..#.#", "#..#.#", "####.#", "####.#"], 5)
+    == ["5: neck of 4 at 0,0,0 carries 24", "5: neck of 2 at 0,0,0 carries 14"]
+}
+
 test "an island doesn't hold up the arm that joins it" {
   // The arm rests on one cell of the body, and on all five of the sword.
   figure = ["#####", "#####..#####", "....########"]
