@@ -46,8 +46,17 @@ pub fn solid_spans(runs: [Run]) -> List<Span> {
     }
   }
 
-  var spans =
-    runs.map(run => Span { start: position(run.start, run.y), end: position(run.end, run.y) })
+  union_of(runs.map(run => Span {
+    start: position(run.start, run.y),
+    end: position(run.end, run.y),
+  }))
+}
+
+// Does the same for spans, which may overlap and come in any order.
+pub fn union_of(take spans: List<Span>) -> List<Span> {
+  proved require every span in spans { in_one_row(span) }
+  claim is_solid_layer(result)
+  claim every at: Int { covers(result, at) == covers(old spans, at) }
 
   // A slicer usually scans in order, so there's seldom anything to sort.
   if not is_in_order(spans) { spans.sort_by_int(span => span.start) }
