@@ -1,5 +1,6 @@
-// Inspects a resin print one layer at a time, for unsupported islands, overloaded necks and hollows
-// that would trap resin. Make an `Inspector`, push each layer from the build plate on, and finish.
+// Inspects a resin print one layer at a time, for unsupported islands, long ledges, overloaded
+// necks and hollows that would trap resin. Make an `Inspector`, push each layer from the build
+// plate on, and finish.
 
 pub module
 
@@ -9,6 +10,7 @@ import ./src/hollows { Hollows }
 import ./src/islands {
   an_island_is_an_unsupported_region, is_island, unsupported_regions_are_islands,
 }
+import ./src/ledges { find_ledges }
 import ./src/necks { Necks }
 import ./src/regions { Regions, is_region, solid_regions }
 import ./src/shapes { describes, spot_of }
@@ -21,6 +23,7 @@ pub type Run = spans.Run
 pub type Cell = shapes.Cell
 pub type Shape = shapes.Shape
 pub type Join = bodies.Join
+pub type Ledge = ledges.Ledge
 pub type Neck = necks.Neck
 
 // What the printer and the resin can manage.
@@ -30,12 +33,18 @@ pub data Settings {
   overhang: u32,
   // How many cells may hang on each cell of a joint's area.
   max_load: u64,
+  // How far a region may reach out from its footing, which is those of its pixels that are within
+  // the overhang of the layer below. It's measured as the overhang is. With none, ledges aren't
+  // looked for.
+  max_ledge: u32? = none,
 }
 
 // Something that a layer has shown.
 pub type Event =
   // A fault: a piece starts in midair. The shape is that of its first layer.
   | unsupported_start(Shape)
+  // A fault: some of a region is further than `max_ledge` from its footing.
+  | ledge(Ledge)
   // A fault: a piece that started in midair has ended, without ever joining one on the plate.
   | loose_piece(Shape)
   // Two pieces became one. It stands on the plate if `into` is in layer 0.
@@ -53,9 +62,10 @@ pub type Event =
 spec fn stage_of(event: Event) -> Int {
   match event {
     :unsupported_start(_) => 0
-    :loose_piece(_) | :pieces_joined(_) => 1
-    :overloaded_neck(_) => 2
-    :sealed_cavity(_) | :hollow_opened(_) | :hollows_joined(_) => 3
+    :ledge(_) => 1
+    :loose_piece(_) | :pieces_joined(_) => 2
+    :overloaded_neck(_) => 3
+    :sealed_cavity(_) | :hollow_opened(_) | :hollows_joined(_) => 4
   }
 }
 
@@ -182,11 +192,16 @@ export fn Inspector.push_layer(edit self, runs: [Run]) -> List<Event> {
   }
 
   held = find_support(@solid, solid, @layer, @settings.overhang)
+  ledges = match @settings.max_ledge {
+    some(max_ledge) => find_ledges(@solid.spans, solid, @layer, @settings.overhang, max_ledge)
+    none => []
+  }
+
   pieces = @pieces.advance(solid.shapes, held.joints.keys())
   necks = @necks.advance(solid.shapes, held.joints, @layer, @settings.max_load)
   hollows = @hollows.advance(solid.spans, @layer)
 
-  var events = solid_events(solid.shapes, held.is_held, pieces, necks)
+  var events = solid_events(solid.shapes, held.is_held, ledges, pieces, necks)
   add_hollow_events(edit events, hollows)
 
   @solid = solid
@@ -229,7 +244,13 @@ export fn Inspector.finish(take self) -> List<Event> {
   events
 }
 
-fn solid_events(regions: [Shape], is_held: [Bool], pieces: [Change], necks: [Neck]) -> List<Event> {
+fn solid_events(
+  regions: [Shape],
+  is_held: [Bool],
+  take ledges: List<Ledge>,
+  pieces: [Change],
+  necks: [Neck],
+) -> List<Event> {
   proved require is_held.size == regions.size
   claim are_in_order(result)
   claim every i, region in regions { is_held[i] or result.has(:unsupported_start(region)) }
@@ -238,7 +259,8 @@ fn solid_events(regions: [Shape], is_held: [Bool], pieces: [Change], necks: [Nec
     match event {
       :unsupported_start(shape) => any i, region in regions { not is_held[i] and region == shape }
       :overloaded_neck(neck) => necks.has(neck)
-      else => stage_of(event) == 1
+      :ledge(ledge) => (old ledges).has(ledge)
+      else => stage_of(event) == 2
     }
   }
 
@@ -247,8 +269,10 @@ fn solid_events(regions: [Shape], is_held: [Bool], pieces: [Change], necks: [Nec
     if not is_held[i] { events.push(:unsupported_start(region)) }
   }
 
+  for ledge in take ledges { events.push(:ledge(ledge)) }
+
   for change in pieces {
-    invariant are_in_order(events) and every event in events { stage_of(event) <= 1 }
+    invariant are_in_order(events) and every event in events { stage_of(event) <= 2 }
 
     match change {
       :joined(join) => events.push(:pieces_joined(join))

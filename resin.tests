@@ -3,8 +3,13 @@ import ./tests/pictures { runs_in }
 
 // Pushes the drawn layers, and returns a line for each event, which begins with the layer that
 // showed it.
-fn inspect(pictures: [Str], overhang: u32 = 0, max_load: u64 = 1000) -> List<Text> {
-  var inspector = Inspector(Settings { overhang, max_load }), lines = List<Text>()
+fn inspect(
+  pictures: [Str],
+  overhang: u32 = 0,
+  max_load: u64 = 1000,
+  max_ledge: u32? = none,
+) -> List<Text> {
+  var inspector = Inspector(Settings { overhang, max_load, max_ledge }), lines = List<Text>()
   for layer, picture in pictures {
     for event in inspector.push_layer(runs_in(picture)) { lines.push("{layer}: {describe(event)}") }
   }
@@ -20,6 +25,7 @@ fn islands(pictures: [Str], overhang: u32 = 0) -> List<Text> {
 fn describe(event: Event) -> Text {
   match event {
     :unsupported_start(shape) => "island of {size_and_place(shape)}"
+    :ledge(ledge) => "ledge of {size_and_place(ledge.shape)}"
     :loose_piece(shape) => "loose piece of {size_and_place(shape)}"
     :pieces_joined(join) => "piece of {size_and_place(join.part)} joins {place(join.into)}"
     :overloaded_neck(neck) => "neck of {size_and_place(neck.joint)} carries {neck.load}"
@@ -228,4 +234,24 @@ test "a layer's events come in order: unsupported starts, pieces, necks, hollows
     "2: cavity of 1 at 1,1,1",
     "end: loose piece of 1 at 6,0,2",
   ]
+}
+
+test "a layer's ledges come after its unsupported starts, and before its other events" {
+  layers = ["###/###/###", "###.#/#.#/###", "#####.#/###/###"]
+  expect inspect(layers, max_load: 2, max_ledge: 0) == [
+    "1: island of 1 at 4,0,1",
+    "1: ledge of 1 at 4,0,1",
+    "2: island of 1 at 6,0,2",
+    "2: ledge of 2 at 3,0,2",
+    "2: ledge of 1 at 6,0,2",
+    "2: piece of 1 at 4,0,1 joins 0,0,0",
+    "2: neck of 9 at 0,0,0 carries 29",
+    "2: cavity of 1 at 1,1,1",
+    "end: loose piece of 1 at 6,0,2",
+  ]
+}
+
+test "ledges come in the order of their own first cells, and not their regions'" {
+  expect inspect(["#.#", "#.###/#/#"], max_ledge: 1)
+    == ["1: ledge of 1 at 4,0,1", "1: ledge of 1 at 0,2,1"]
 }

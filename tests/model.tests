@@ -1,7 +1,7 @@
 // A slow, plain inspector, which keeps every cell and floods them again for each question. It's
 // written from the rules, and shares nothing with the library but its public types.
 
-import resin { Cell, Event, Join, Shape }
+import resin { Cell, Event, Join, Ledge, Shape }
 
 // The solid cells of a whole print, which lie in `0..side` both ways.
 pub data Print { side: Int, layers: Int, solid: Set<Cell> }
@@ -14,9 +14,28 @@ pub fn Print.solid_through(self, last_layer: Int) -> List<Cell> {
   @solid.keys().filter(cell => cell.layer <= last_layer)
 }
 
-// The events that pushing this layer should return. The one after the last stands for finishing.
+// The events that pushing this layer should return, apart from ledges and necks. The one after the
+// last stands for finishing.
 pub fn expected_events(print: Print, layer: Int, overhang: Int) -> List<Event> {
   solid_events(print, layer, overhang) + hollow_events(print, layer)
+}
+
+// The cells of each ledge in this layer, in order.
+pub fn ledges_in(print: Print, layer: Int, overhang: Int, max_ledge: Int) -> List<List<Cell>> {
+  if layer == 0 { return [] }
+  below = print.solid_in(layer - 1)
+  ledges = components(print.solid_in(layer), []).map(region => {
+    footing = region.filter(cell => is_within(cell, overhang, below))
+    region.filter(cell => not is_within(cell, max_ledge, footing))
+  })
+
+  ledges.filter(ledge => not ledge.is_empty()).sorted_by(ledge => ledge[0])
+}
+
+pub fn ledge_event(cells: [Cell]) -> Event { :ledge(Ledge { shape: shape_of(cells) }) }
+
+fn is_within(cell: Cell, distance: Int, others: [Cell]) -> Bool {
+  others.any(other => squared_distance(cell, other) <= distance * distance)
 }
 
 fn hollow_events(print: Print, layer: Int) -> List<Event> {

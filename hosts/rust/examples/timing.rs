@@ -21,7 +21,7 @@ fn main() {
 }
 
 fn time(name: &str, layers: i64, slice: impl Fn(i64) -> Vec<Run>) {
-    let mut inspector = Inspector::new(&Settings { overhang: 2, max_load: 40_000 }).unwrap();
+    let mut inspector = Inspector::new(&Settings { overhang: 2, max_load: 40_000, max_ledge: None }).unwrap();
     let (mut run_count, mut event_count, mut spent) = (0, 0, Duration::ZERO);
     for layer in 0..layers {
         let runs = slice(layer);

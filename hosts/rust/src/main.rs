@@ -7,7 +7,7 @@ fn main() -> Result<(), Box<dyn Error>> {
     let mut model = Model::default();
     model.add_knight([0, 0], 1);
 
-    let mut inspector = Inspector::new(&Settings { overhang: 2, max_load: 2000 })?;
+    let mut inspector = Inspector::new(&Settings { overhang: 2, max_load: 2000, max_ledge: None })?;
     for layer in 0..model.layer_count() {
         for event in inspector.push_layer(&model.slice(layer))? {
             println!("layer {layer:3}: {}", describe(&event));
@@ -22,6 +22,7 @@ fn main() -> Result<(), Box<dyn Error>> {
 fn describe(event: &Event) -> String {
     match event {
         Event::UnsupportedStart(shape) => format!("FAULT  a piece starts in midair: {}", cells(shape)),
+        Event::Ledge(ledge) => format!("FAULT  a ledge reaches too far: {}", cells(&ledge.shape)),
         Event::LoosePiece(shape) => format!("FAULT  a piece never joins the model: {}", cells(shape)),
         Event::PiecesJoined(join) => format!("note   a piece joins another: {}", cells(&join.part)),
         Event::OverloadedNeck(neck) => format!("FAULT  {} cells hang on a neck of {}", neck.load, cells(&neck.joint)),

@@ -3,7 +3,7 @@ use slicer::Model;
 use std::collections::HashSet;
 use stet_resin::{Cell, Event, Inspector, Run, Settings};
 
-const SETTINGS: Settings = Settings { overhang: 2, max_load: 2000 };
+const SETTINGS: Settings = Settings { overhang: 2, max_load: 2000, max_ledge: None };
 
 fn inspect(model: &Model) -> Vec<Event> {
     let mut inspector = Inspector::new(&SETTINGS).unwrap();

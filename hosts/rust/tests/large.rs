@@ -5,7 +5,7 @@ use stet_resin::{Cell, Event, Inspector, Run, Settings, Shape};
 type Point = [i64; 3];
 
 fn inspect(layers: i64, slice: impl Fn(i64) -> Vec<Run>) -> Vec<Event> {
-    let mut inspector = Inspector::new(&Settings { overhang: 0, max_load: u64::MAX }).unwrap();
+    let mut inspector = Inspector::new(&Settings { overhang: 0, max_load: u64::MAX, max_ledge: None }).unwrap();
     let mut events = Vec::new();
     for layer in 0..layers {
         events.extend(inspector.push_layer(&slice(layer)).unwrap());

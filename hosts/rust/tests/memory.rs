@@ -10,9 +10,9 @@ fn peak_kilobytes() -> u64 {
 
 #[test]
 fn a_tall_print_takes_no_more_memory_than_a_short_one() {
-    let mut inspector = Inspector::new(&Settings { overhang: 1, max_load: 100 }).unwrap();
+    let mut inspector = Inspector::new(&Settings { overhang: 1, max_load: 100, max_ledge: Some(1) }).unwrap();
 
-    // A sponge, in which pieces, hollows and limbs keep starting, forking, joining and ending.
+    // A sponge, in which pieces, hollows and limbs keep starting, forking, joining and ending. It has ledges too.
     let mut state = 1u64;
     let mut push_layers = |count: u32| {
         for layer in 0..count {

@@ -3,7 +3,7 @@ use std::time::{Duration, Instant};
 use stet_resin::{Event, Inspector, Run, Settings};
 
 fn inspect(layers: &[Vec<Run>], overhang: u32) -> Vec<Event> {
-    let mut inspector = Inspector::new(&Settings { overhang, max_load: 2000 }).unwrap();
+    let mut inspector = Inspector::new(&Settings { overhang, max_load: 2000, max_ledge: None }).unwrap();
     layers.iter().flat_map(|runs| inspector.push_layer(runs).unwrap()).collect()
 }
 
