@@ -21,6 +21,8 @@ pub data Shape {
   high: Cell,
 }
 
+pub fn cell_at(at: Int, layer: Int) -> Cell { Cell { layer, y: row_of(at), x: column_of(at) } }
+
 pub spec fn spot_of(cell: Cell) -> Spot {
   Spot { layer: cell.layer, at: cell.y * row_stride + cell.x }
 }
@@ -79,7 +81,7 @@ pub fn span_shape(span: Span, layer: Int) -> Shape {
       and spots_in(span, layer).has(Spot { layer, at: span.end - 1 })
   }
 
-  first = Cell { layer, y: row_of(span.start), x: column_of(span.start) }
+  first = cell_at(span.start, layer)
   volume = span.end - span.start
   Shape { volume, first, low: first, high: Cell { ..first, x: first.x + volume - 1 } }
 }

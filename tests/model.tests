@@ -32,7 +32,15 @@ pub fn ledges_in(print: Print, layer: Int, overhang: Int, max_ledge: Int) -> Lis
   ledges.filter(ledge => not ledge.is_empty()).sorted_by(ledge => ledge[0])
 }
 
-pub fn ledge_event(cells: [Cell]) -> Event { :ledge(Ledge { shape: shape_of(cells) }) }
+// The model's prints are too small for a report to be cut short.
+pub fn ledge_event(cells: [Cell], max_ledge: Int) -> Event {
+  var props = List<Cell>()
+  for cell in cells {
+    if not is_within(cell, max_ledge, props) { props.push(cell) }
+  }
+
+  :ledge(Ledge { shape: shape_of(cells), props, is_cut_short: false })
+}
 
 fn is_within(cell: Cell, distance: Int, others: [Cell]) -> Bool {
   others.any(other => squared_distance(cell, other) <= distance * distance)

@@ -38,14 +38,15 @@ fn inspect(print: Print, settings: Settings, edit rng: Rng) -> List<List<Event>>
   events
 }
 
-test "each layer has just the ledges that the model finds, in order" (seed: u64) {
+test "each layer has just the ledges and props that the model finds, in order" (seed: u64) {
   var rng = random.new(seed)
   for print in random_prints(edit rng) {
     settings = random_settings(edit rng)
     max_ledge = settings.max_ledge else panic("it's on")
     for layer, events in inspect(print, settings, edit rng) {
       expect events.filter(event => event is :ledge(_))
-        == ledges_in(print, layer, settings.overhang, max_ledge).map(ledge => ledge_event(ledge))
+        == ledges_in(print, layer, settings.overhang, max_ledge)
+          .map(ledge => ledge_event(ledge, max_ledge))
     }
   }
 }
@@ -58,5 +59,23 @@ test "the other events are the very same as with ledges off" (seed: u64) {
       .map(events => events.filter(event => event is not :ledge(_)))
 
     expect others == inspect(print, Settings { ..settings, max_ledge: none }, edit rng)
+  }
+}
+
+test "a pillar up to each prop leaves no ledge and no unsupported start" (seed: u64) {
+  var rng = random.new(seed)
+  for print in random_prints(edit rng) {
+    settings = random_settings(edit rng)
+    var propped = copy print
+    for event in inspect(print, settings, edit rng).flat_map(events => events) {
+      :ledge(ledge) = event else continue
+      for prop in ledge.props {
+        for layer in 0..prop.layer { propped.solid.add(Cell { ..prop, layer }) }
+      }
+    }
+
+    for events in inspect(propped, settings, edit rng) {
+      expect not events.any(event => event is :ledge(_) | :unsupported_start(_))
+    }
   }
 }
