@@ -10,9 +10,9 @@ import ./spans { Span, max_side, row_of, union_of }
 
 // Returns those of the spans' pixels that no source is within the radius of.
 pub fn distant_from(spans: [Span], sources: [Span], radius: u32) -> List<Span> {
-  // Most pixels of a print are settled by a source in their own row.
+  // Most pixels of a print are settled by a source in their own row, and at radius 0 all are.
   left = without(spans, sources, margin: min(Int(radius), max_side))
-  if left.is_empty() { return left }
+  if radius == 0 or left.is_empty() { return left }
 
   var distant = List<Span>()
   add_distant(edit distant, left, Search(sources, radius))

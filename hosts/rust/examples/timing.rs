@@ -4,13 +4,7 @@ use std::time::{Duration, Instant};
 use stet_resin::{Inspector, Run, Settings};
 
 fn main() {
-    // A 12K printer has 11,520 by 5,120 pixels.
-    let mut plate = Model::default();
-    for row in 0..4 {
-        for column in 0..7 {
-            plate.add_knight([column * 1600, row * 1200], 20);
-        }
-    }
+    let plate = Model::plate_of_knights();
     time("28 knights on a 12K plate", plate.layer_count(), |layer| plate.slice(layer));
 
     time("checkers", 20, |layer| pixels(1000, 1000, |x, y| (x + y + layer) % 2 == 0));
@@ -21,7 +15,12 @@ fn main() {
 }
 
 fn time(name: &str, layers: i64, slice: impl Fn(i64) -> Vec<Run>) {
-    let mut inspector = Inspector::new(&Settings { overhang: 2, max_load: 40_000, max_ledge: None }).unwrap();
+    time_with(None, name, layers, &slice);
+    time_with(Some(40), "  with max_ledge 40", layers, &slice);
+}
+
+fn time_with(max_ledge: Option<u32>, name: &str, layers: i64, slice: impl Fn(i64) -> Vec<Run>) {
+    let mut inspector = Inspector::new(&Settings { overhang: 2, max_load: 40_000, max_ledge }).unwrap();
     let (mut run_count, mut event_count, mut spent) = (0, 0, Duration::ZERO);
     for layer in 0..layers {
         let runs = slice(layer);

@@ -54,6 +54,17 @@ pub struct Model {
 }
 
 impl Model {
+    /// 28 knights for a 12K printer, which has 11,520 by 5,120 pixels.
+    pub fn plate_of_knights() -> Model {
+        let mut plate = Model::default();
+        for row in 0..4 {
+            for column in 0..7 {
+                plate.add_knight([column * 1600, row * 1200], 20);
+            }
+        }
+        plate
+    }
+
     pub fn layer_count(&self) -> i64 {
         self.solids.iter().map(|form| form.layers().end).max().unwrap_or(0)
     }
