@@ -1,12 +1,12 @@
 //! What a caller in Rust sees.
-use slicer::Model;
+use slicer::{Form, Model};
 use std::collections::HashSet;
 use stet_resin::{Cell, Event, Inspector, Run, Settings};
 
 const SETTINGS: Settings = Settings { overhang: 2, max_load: 2000, max_ledge: None };
 
-fn inspect(model: &Model) -> Vec<Event> {
-    let mut inspector = Inspector::new(&SETTINGS).unwrap();
+fn inspect(model: &Model, settings: &Settings) -> Vec<Event> {
+    let mut inspector = Inspector::new(settings).unwrap();
     let mut events = Vec::new();
     for layer in 0..model.layer_count() {
         events.extend(inspector.push_layer(&model.slice(layer)).unwrap());
@@ -33,7 +33,7 @@ fn cells_in_ball(radius: i64) -> i64 {
 
 #[test]
 fn the_knight_has_just_the_faults_he_was_given() {
-    let events = inspect(&knight());
+    let events = inspect(&knight(), &SETTINGS);
     let [Event::UnsupportedStart(tip), Event::PiecesJoined(sword), Event::SealedCavity(chest), Event::OverloadedNeck(ankles), Event::HollowOpened(head)] =
         &events[..]
     else {
@@ -49,6 +49,28 @@ fn the_knight_has_just_the_faults_he_was_given() {
     assert_eq!(loads.find(|&load| load > 2 * 13 * 2000), Some(ankles.load));
     assert_eq!((chest.volume, &chest.first), (cells_in_ball(16), &Cell { layer: 72, y: 30, x: 30 }));
     assert_eq!(head.first, Cell { layer: 113, y: 30, x: 30 });
+}
+
+#[test]
+fn pillars_under_the_knights_props_leave_him_no_ledge_and_no_unsupported_start() {
+    let settings = Settings { max_ledge: Some(5), ..SETTINGS };
+    let mut model = knight();
+    let mut props = Vec::new();
+    for event in inspect(&model, &settings) {
+        if let Event::Ledge(ledge) = event {
+            assert!(!ledge.is_cut_short);
+            props.push(Vec::from_iter(ledge.props.iter().map(|prop| [prop.x, prop.y, prop.layer])));
+        }
+    }
+
+    // These are the sword's tip, and the middle of the arm.
+    assert_eq!(props, [vec![[74, 28, 40]], vec![[61, 27, 90], [65, 31, 90]]]);
+
+    model
+        .solids
+        .extend(props.concat().iter().map(|&[x, y, layer]| Form::Block { corner: [x, y, 0], size: [1, 1, layer] }));
+    let events = inspect(&model, &settings);
+    assert!(!events.iter().any(|event| matches!(event, Event::Ledge(_) | Event::UnsupportedStart(_))), "{events:?}");
 }
 
 #[test]

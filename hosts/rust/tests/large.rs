@@ -40,6 +40,23 @@ fn a_hollow_of_1300_cells_each_way_is_counted_exactly_and_drains_by_one_pixel() 
     assert_eq!(events_with(true), [Event::HollowOpened(hollow(1299))]);
 }
 
+#[test]
+fn the_largest_layer_on_one_post_is_a_ledge_but_for_a_quarter_circle() {
+    let slab = Vec::from_iter((0..1_000_000).map(|y| Run { y, start: 0, end: 1_000_000 }));
+    for (limit, is_cut_short) in [(0, true), (40, true), (3000, true), (5000, false), (999_998, false)] {
+        let settings = Settings { overhang: 0, max_load: u64::MAX, max_ledge: Some(limit as u32) };
+        let mut inspector = Inspector::new(&settings).unwrap();
+        inspector.push_layer(&[Run { y: 0, start: 0, end: 1 }]).unwrap();
+        let [Event::Ledge(ledge)] = &inspector.push_layer(&slab).unwrap()[..] else { panic!("not one ledge") };
+
+        let near: i64 = (0..=limit).map(|y: i64| ((limit * limit - y * y) as f64).sqrt() as i64 + 1).sum();
+        let (first, low, high) = (cell([1, 0, limit + 1]), cell([1, 0, 0]), cell([1, 999_999, 999_999]));
+        assert_eq!(ledge.shape, Shape { volume: 1_000_000 * 1_000_000 - near, first, low, high });
+        assert_eq!(ledge.props[0], ledge.shape.first);
+        assert_eq!((ledge.is_cut_short, ledge.props.len() == 100_000), (is_cut_short, is_cut_short));
+    }
+}
+
 const SIDE: i64 = 120;
 
 fn index_of(point: Point) -> Option<usize> {
