@@ -1,15 +1,53 @@
 // Cuts pixels out of a layer's spans. A set of columns is written as the spans that they cover in
 // row 0.
 
-import ./spans { Span, column_of, union_of }
+import ./spans {
+  Span, column_of, covers, in_one_row, is_solid_layer, is_tidy, max_side, row_stride, union_of,
+}
+
+pub spec fn are_columns(spans: [Span]) -> Bool {
+  is_solid_layer(spans) and every span in spans { span.end <= max_side }
+}
+
+pub spec fn is_cut(at: Int, cuts: [Span], margin: Int) -> Bool {
+  any i in 0..cuts.size { cuts[i].start - margin <= at < cuts[i].end + margin }
+}
 
 // Returns the pixels that are in none of the cuts, once each cut is longer by `margin` at both
 // ends.
 pub fn without(spans: [Span], cuts: [Span], margin: Size = 0) -> List<Span> {
+  proved require is_solid_layer(spans), is_tidy(cuts)
+  claim is_solid_layer(result)
+  claim every at: Int {
+    covers(result, at) == (covers(spans, at) and not is_cut(at, cuts, margin))
+  }
+
   var left = List<Span>(), next = 0
-  for span in spans {
+  for done, span in spans {
+    invariant 0 <= next <= cuts.size and is_solid_layer(left)
+    invariant every i in done..spans.size {
+      every piece in left { piece.end < spans[i].start }
+    }
+
+    invariant every i in done..spans.size {
+      every j in 0..next { cuts[j].end + margin <= spans[i].start }
+    }
+
+    invariant every at: Int {
+      covers(left, at) == (covers(spans[..done], at) and not is_cut(at, cuts, margin))
+    }
+
     var start = span.start
     while next < cuts.size and cuts[next].start - margin < span.end {
+      invariant 0 <= next <= cuts.size and is_solid_layer(left) and span.start <= start < span.end
+      invariant every piece in left { piece.end < start }
+      invariant every j in 0..next { cuts[j].end + margin <= start }
+      invariant every at: Int {
+        covers(left, at)
+          == ((covers(spans[..done], at) or span.start <= at < start)
+            and not is_cut(at, cuts, margin))
+      }
+
       cut = Span { start: cuts[next].start - margin, end: cuts[next].end + margin }
       if start < cut.start { left.push(Span { start, end: cut.start }) }
       start = max(start, cut.end)
@@ -30,16 +68,52 @@ pub fn columns_of_span(span: Span) -> Span {
 }
 
 // Returns the columns that any of the spans has a pixel in.
-pub fn columns_of(spans: [Span]) -> List<Span> { union_of(spans.map(columns_of_span)) }
+pub fn columns_of(spans: [Span]) -> List<Span> {
+  proved require is_solid_layer(spans)
+  claim are_columns(result)
+  claim every at: Int {
+    if covers(spans, at) { covers(result, at % row_stride) }
+  }
+
+  union_of(spans.map(columns_of_span))
+}
 
 // Returns the pixels that lie in these columns.
 pub fn in_columns(spans: [Span], columns: [Span]) -> List<Span> {
+  proved require is_solid_layer(spans), is_tidy(columns)
+  claim is_solid_layer(result)
+  claim every at: Int {
+    covers(result, at) == (covers(spans, at) and covers(columns, at % row_stride))
+  }
+
   var kept = List<Span>()
-  for span in spans {
+  for done, span in spans {
+    invariant is_solid_layer(kept)
+    invariant every i in done..spans.size {
+      every piece in kept { piece.end < spans[i].start }
+    }
+
+    invariant every at: Int {
+      covers(kept, at) == (covers(spans[..done], at) and covers(columns, at % row_stride))
+    }
+
     own = columns_of_span(span)
     shift = span.start - own.start
     var next = columns.partition_point(other => other.end <= own.start)
     while next < columns.size and columns[next].start < own.end {
+      invariant 0 <= next <= columns.size and is_solid_layer(kept)
+      invariant every j in next..columns.size { own.start < columns[j].end }
+      invariant every piece in kept { piece.end <= span.end }
+      invariant every j in next..columns.size {
+        every piece in kept { piece.end < max(own.start, columns[j].start) + shift }
+      }
+
+      invariant every at: Int {
+        covers(kept, at)
+          == ((covers(spans[..done], at) and covers(columns, at % row_stride))
+            or (span.start <= at < span.end and covers(columns[..next], at - shift)))
+      }
+
       start = max(own.start, columns[next].start)
       end = min(own.end, columns[next].end)
       kept.push(Span { start: start + shift, end: end + shift })
@@ -50,8 +124,12 @@ pub fn in_columns(spans: [Span], columns: [Span]) -> List<Span> {
   kept
 }
 
-// Says whether a span that isn't empty shares a pixel with any of the others.
+// Says whether the span shares a pixel with any of the others.
 pub fn meets(span: Span, others: [Span]) -> Bool {
+  proved require is_tidy(others), span.start < span.end
+  claim result == any at in span.start..span.end { covers(others, at) }
+
   next = others.partition_point(other => other.end <= span.start)
+  prove if next < others.size { covers(others, max(span.start, others[next].start)) }
   next < others.size and others[next].start < span.end
 }

@@ -116,7 +116,7 @@ proof fn no_pair_is_nearer(a: Span, b: Span, from: Int, to: Int) {
   squares_rise(columns_apart(a, b), across)
 }
 
-proof fn squares_rise(a: Int, b: Int) {
+pub proof fn squares_rise(a: Int, b: Int) {
   require 0 <= a <= max(b, -b)
   claim a * a <= b * b
   claim if a == max(b, -b) { a * a == b * b }
