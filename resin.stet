@@ -6,6 +6,7 @@ pub module
 
 import ./src/bodies { Bodies, Change }
 import ./src/cavities { Print, an_empty_layer_seals_nothing, is_new_cavity }
+import ./src/footings { Scene }
 import ./src/hollows { Hollows }
 import ./src/islands {
   an_island_is_an_unsupported_region, is_island, unsupported_regions_are_islands,
@@ -71,6 +72,16 @@ spec fn stage_of(event: Event) -> Int {
 
 spec fn are_in_order(events: [Event]) -> Bool {
   every i in 1..events.size { stage_of(events[i - 1]) <= stage_of(events[i]) }
+}
+
+spec fn ledges_among(events: [Event]) -> [Ledge] {
+  claim every event in events {
+    if event is :ledge(ledge) { result.has(ledge) }
+  }
+
+  last = events.last() else return []
+  earlier = ledges_among(events[..events.size - 1])
+  if last is :ledge(ledge) { earlier + [ledge] } else { earlier }
 }
 
 spec fn reports_new_cavities(events: [Event], before: Print, after: Print) -> Bool {
@@ -164,6 +175,21 @@ export fn Inspector.push_layer(edit self, runs: [Run]) -> List<Event> {
     }
   }
 
+  // Each region that has a ledge gets one report, with its exact shape and its props, and nothing
+  // else is called a ledge.
+  claim @solid.is_divided(old @layer)
+  claim if @settings.max_ledge is some(max_ledge) {
+    Scene {
+      below,
+      above: @solid,
+      layer: old @layer,
+      overhang: @settings.overhang,
+      max_ledge,
+    }.is_reported_by(ledges_among(result))
+  } else {
+    ledges_among(result).size == 0
+  }
+
   // Each cavity that this layer closes is reported once, with its exact shape, and nothing else is
   // called sealed.
   claim @hollows.print == (old @hollows.print).with_layer(@solid.spans)
@@ -213,7 +239,7 @@ export fn Inspector.push_layer(edit self, runs: [Run]) -> List<Event> {
 export fn Inspector.finish(take self) -> List<Event> {
   claim every event in result {
     match event {
-      :unsupported_start(_) | :sealed_cavity(_) => false
+      :unsupported_start(_) | :ledge(_) | :sealed_cavity(_) => false
       :overloaded_neck(neck) => neck.load > @settings.max_load * neck.joint.volume
       else => true
     }
@@ -240,6 +266,7 @@ export fn Inspector.finish(take self) -> List<Event> {
   }
 
   prove every event in events { event is not :sealed_cavity(_) }
+  prove ledges_among(events).size == 0
 
   events
 }
@@ -252,27 +279,34 @@ fn solid_events(
   necks: [Neck],
 ) -> List<Event> {
   proved require is_held.size == regions.size
-  claim are_in_order(result)
+  claim are_in_order(result) and ledges_among(result) == old ledges
   claim every i, region in regions { is_held[i] or result.has(:unsupported_start(region)) }
 
   claim every event in result {
     match event {
       :unsupported_start(shape) => any i, region in regions { not is_held[i] and region == shape }
       :overloaded_neck(neck) => necks.has(neck)
-      :ledge(ledge) => (old ledges).has(ledge)
+      :ledge(_) => true
       else => stage_of(event) == 2
     }
   }
 
   var events = List<Event>()
   for i, region in regions {
+    invariant ledges_among(events).size == 0
+
     if not is_held[i] { events.push(:unsupported_start(region)) }
   }
 
-  for ledge in take ledges { events.push(:ledge(ledge)) }
+  for done, ledge in take ledges {
+    invariant ledges_among(events) == (old ledges)[..done]
+
+    events.push(:ledge(ledge))
+  }
 
   for change in pieces {
     invariant are_in_order(events) and every event in events { stage_of(event) <= 2 }
+    invariant ledges_among(events) == old ledges
 
     match change {
       :joined(join) => events.push(:pieces_joined(join))
@@ -280,7 +314,11 @@ fn solid_events(
     }
   }
 
-  for neck in necks { events.push(:overloaded_neck(neck)) }
+  for neck in necks {
+    invariant ledges_among(events) == old ledges
+
+    events.push(:overloaded_neck(neck))
+  }
 
   events
 }
@@ -296,7 +334,7 @@ spec fn tells_of(event: Event, change: Change) -> Bool {
 fn add_hollow_events(edit events: List<Event>, changes: [Change]) {
   spec count = old events.size
 
-  claim events.size == count + changes.size
+  claim events.size == count + changes.size and ledges_among(events) == ledges_among(old events)
   claim every i in 0..count { events[i] == (old events)[i] }
   claim every i in count..events.size { tells_of(events[i], changes[i - count]) }
 

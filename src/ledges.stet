@@ -1,11 +1,15 @@
 // Finds the parts of a layer that reach out too far from what they rest on.
 
+part proofs/ledges
+
 import ./cuts { without }
-import ./distant { distant_from }
-import ./props { first_props }
+import ./distant { distant_from, is_near, reaches }
+import ./footings { Scene, positions_of, prop_count, share_props }
+import ./props { are_near, are_spaced, first_props, is_propped }
 import ./regions { Regions }
-import ./shapes { Cell, Shape, cell_at, combined, span_shape }
-import ./spans { Span, each_overlap }
+import ./shapes { Cell, Shape, cell_at, combined, describes, span_shape, spot_of }
+import ./spans { Span, covers, each_overlap, is_solid_layer, is_tidy, row_stride }
+import ./spots { Spot, Spots, are_apart, spots_in, together }
 
 // The cells of one region that are further than `max_ledge` from all of that region's footing.
 pub data Ledge {
@@ -28,48 +32,163 @@ pub fn find_ledges(
   overhang: u32,
   max_ledge: u32,
 ) -> List<Ledge> {
-  if layer == 0 { return [] }
+  spec scene = Scene { below, above, layer, overhang, max_ledge }
 
-  beyond_footing = distant_from(above.spans, below, overhang)
-  if beyond_footing.is_empty() { return [] }
+  proved require is_solid_layer(below),
+    is_solid_layer(above.spans),
+    above.is_measured(0, layer),
+    layer >= 0
+  claim scene.is_reported_by(result)
 
-  footings = by_region(without(above.spans, beyond_footing), above)
-  var ledges = List<List<Span>>()
-  for region, spans in by_region(beyond_footing, above) {
-    ledge = distant_from(spans, footings[region], max_ledge)
-    if not ledge.is_empty() { ledges.push(ledge) }
+  var ledges = ledge_spans(below, above, layer, overhang, max_ledge)
+  ledges.sort_by_int(ledge => ledge[0].start)
+  prove every ledge in ledges { is_solid_layer(ledge) and ledge.size > 0 }
+  prove every j in 0..ledges.size {
+    every i in 0..j { ledges[i][0].start < ledges[j][0].start }
   }
 
-  ledges.sort_by_int(ledge => ledge[0].start)
+  prove lists_ledges(ledges, scene, above.shapes.size)
+
   var reports = List<Ledge>(), room = max_props
-  for ledge in ledges {
+  for done, ledge in ledges {
+    invariant reports.size == done and 0 <= room == max_props - prop_count(reports)
+    invariant share_props(reports)
+    invariant every i in 0..done { is_report_on(reports[i], ledges[i], layer, max_ledge) }
+
     report = report_on(ledge, layer, max_ledge, room)
     room -= report.props.size
+    proof sharing_props_with(reports, report)
     reports.push(report)
   }
 
+  proof reports_are_right(reports, ledges, scene)
   reports
 }
 
+// Returns the pixels of each ledge.
+fn ledge_spans(
+  below: [Span],
+  above: Regions,
+  layer: Int,
+  overhang: u32,
+  max_ledge: u32,
+) -> List<List<Span>> {
+  spec scene = Scene { below, above, layer, overhang, max_ledge }
+
+  proved require is_solid_layer(below),
+    is_solid_layer(above.spans),
+    above.is_measured(0, layer),
+    layer >= 0
+  claim every ledge in result { is_solid_layer(ledge) and ledge.size > 0 }
+  claim lists_ledges(result, scene, above.shapes.size)
+  claim every j in 0..result.size {
+    every i in 0..j { result[i][0].start != result[j][0].start }
+  }
+
+  if layer == 0 { return [] }
+
+  beyond_footing = distant_from(above.spans, below, overhang)
+  proof footing_is_near(scene)
+  if beyond_footing.is_empty() {
+    proof footing_is_no_ledge(scene)
+    return []
+  }
+
+  footings = by_region(without(above.spans, beyond_footing), above, proof_only(layer))
+  var ledges = List<List<Span>>()
+  for region, spans in by_region(beyond_footing, above, proof_only(layer)) {
+    invariant every ledge in ledges { is_solid_layer(ledge) and ledge.size > 0 }
+    invariant lists_ledges(ledges, scene, region)
+    invariant every j in 0..ledges.size {
+      every i in 0..j { ledges[i][0].start != ledges[j][0].start }
+    }
+
+    ledge = distant_from(spans, footings[region], max_ledge)
+    proof ledge_is_distant(ledge, spans, footings[region], scene, region)
+    proof listing_a_ledge(ledges, ledge, scene, region)
+    if not ledge.is_empty() { ledges.push(ledge) }
+  }
+
+  ledges
+}
+
+// Returns those of the pixels that are in each region.
+fn by_region(pixels: [Span], regions: Regions, layer: ProofOnly<Int>) -> List<List<Span>> {
+  spec spans = regions.spans
+
+  proved require is_solid_layer(pixels), is_solid_layer(spans), regions.labels.size == spans.size
+  claim result.size == regions.shapes.size and every group in result { is_solid_layer(group) }
+  claim every region, group in result {
+    every at: Int {
+      covers(group, at)
+        == (covers(pixels, at) and regions.spots(region, layer).has(Spot { layer, at }))
+    }
+  }
+
+  var groups = List.filled(regions.shapes.size, List<Span>())
+  each_overlap(regions.spans, pixels, 0, (i, j, shared) => {
+    invariant groups.size == regions.shapes.size and every group in groups { is_solid_layer(group) }
+    invariant i >= spans.size or j >= pixels.size or every group in groups {
+      every piece in group { piece.end < max(spans[i].start, pixels[j].start) }
+    }
+
+    invariant every region, group in groups {
+      every at: Int {
+        covers(group, at) == any a in 0..spans.size {
+          regions.labels[a] == region
+            and spans[a].start <= at < spans[a].end
+            and any b in 0..pixels.size {
+              (a < i or b < j) and pixels[b].start <= at < pixels[b].end
+            }
+        }
+      }
+    }
+
+    groups[regions.labels[i]].push(shared)
+  })
+
+  groups
+}
+
 fn report_on(ledge: [Span], layer: Int, max_ledge: u32, room: Size) -> Ledge {
+  proved require is_solid_layer(ledge), ledge.size > 0
+  claim is_report_on(result, ledge, layer, max_ledge)
+  claim result.props.size <= room and if result.is_cut_short { result.props.size == room }
+
   // One more prop than there's room for shows that the list is cut short.
   props = first_props(ledge, max_ledge, room + 1)
-  Ledge {
+  report = Ledge {
     shape: shape_of(ledge, layer),
     props: props.first_items(room).map(at => cell_at(at, layer)),
     is_cut_short: props.size > room,
   }
-}
 
-// Returns those of the pixels that are in each region.
-fn by_region(pixels: [Span], regions: Regions) -> List<List<Span>> {
-  var groups = List.filled(regions.shapes.size, List<Span>())
-  each_overlap(regions.spans, pixels, 0, (i, _, shared) => groups[regions.labels[i]].push(shared))
-  groups
+  spec listed = positions_of(report.props)
+  prove listed.size == min(room, props.size) and every i in 0..listed.size { listed[i] == props[i] }
+  prove if props.size > room {
+    covers(ledge, props[room]) and not is_propped(props[room], listed, max_ledge)
+  }
+
+  prove every at: Int {
+    if covers(ledge, at) and not is_propped(at, listed, max_ledge) {
+      props.size > room and props[room] <= at
+    }
+  }
+
+  report
 }
 
 fn shape_of(spans: [Span], layer: Int) -> Shape {
+  proved require is_solid_layer(spans), spans.size > 0
+  claim describes(result, spots_through(spans, spans.size, layer))
+
   var shape = span_shape(spans[0], layer)
-  for i in 1..spans.size { shape = combined(shape, span_shape(spans[i], layer)) }
+  for i in 1..spans.size {
+    invariant describes(shape, spots_through(spans, i, layer))
+
+    prove are_apart(spots_through(spans, i, layer), spots_in(spans[i], layer))
+    shape = combined(shape, span_shape(spans[i], layer))
+  }
+
   shape
 }

@@ -1,0 +1,178 @@
+// Lemmas that lead from the spans that the search finds to the terms of footings.stet.
+
+part of ledges
+
+// The cells of the first `count` spans.
+spec fn spots_through(spans: [Span], count: Int, layer: Int) -> Spots {
+  require 0 < count <= spans.size
+  decreases count
+  claim every spot: Spot {
+    result.has(spot)
+      == (spot.layer == layer and any i in 0..count { spans[i].start <= spot.at < spans[i].end })
+  }
+
+  last = spots_in(spans[count - 1], layer)
+  if count == 1 { last } else { together(spots_through(spans, count - 1, layer), last) }
+}
+
+spec fn is_ledge_of(spans: [Span], scene: Scene, region: Int) -> Bool {
+  opaque
+  every at: Int { covers(spans, at) == scene.is_in_ledge(at, region) }
+}
+
+// These are the ledges of the first `count` regions.
+spec fn lists_ledges(ledges: [List<Span>], scene: Scene, count: Int) -> Bool {
+  (every ledge in ledges {
+    any region in 0..count { is_ledge_of(ledge, scene, region) }
+  })
+    and every region in 0..count {
+      every at: Int {
+        if scene.is_in_ledge(at, region) {
+          any ledge in ledges { is_ledge_of(ledge, scene, region) }
+        }
+      }
+    }
+}
+
+spec fn is_report_on(report: Ledge, spans: [Span], layer: Int, max_ledge: Int) -> Bool {
+  opaque
+  props = positions_of(report.props)
+  spans.size > 0
+    and describes(report.shape, spots_through(spans, spans.size, layer))
+    and (every prop in report.props { prop.layer == layer and 0 <= prop.x < row_stride })
+    and (every prop in props { covers(spans, prop) })
+    and are_spaced(props, max_ledge)
+    and (every at: Int {
+      if covers(spans, at) and not is_propped(at, props, max_ledge) {
+        report.is_cut_short and every prop in props { prop < at }
+      }
+    })
+    and if report.is_cut_short {
+      any at: Int { covers(spans, at) and not is_propped(at, props, max_ledge) }
+    }
+}
+
+proof fn near_by_pixels(at: Int, sources: [Span], radius: Int) {
+  claim is_near(at, sources, radius)
+    == any to: Int { covers(sources, to) and are_near(at, to, radius) }
+
+  prove every source in sources {
+    reaches(source, at, radius) == any to in source.start..source.end { are_near(at, to, radius) }
+  }
+}
+
+proof fn footing_is_near(scene: Scene) {
+  claim every region: Int {
+    every at: Int {
+      scene.is_in_footing(at, region)
+        == (scene.is_in_region(at, region) and is_near(at, scene.below, scene.overhang))
+    }
+  } by {
+    near_by_pixels(at, scene.below, scene.overhang)
+  }
+}
+
+proof fn footing_is_no_ledge(scene: Scene) {
+  claim every region: Int {
+    every at: Int {
+      if scene.is_in_footing(at, region) { not scene.is_in_ledge(at, region) }
+    }
+  } by {
+    prove are_near(at, at, scene.max_ledge)
+  }
+}
+
+proof fn ledge_is_distant(
+  ledge: [Span],
+  beyond: [Span],
+  footing: [Span],
+  scene: Scene,
+  region: Int,
+) {
+  require scene.layer > 0
+  require every at: Int { covers(footing, at) == scene.is_in_footing(at, region) }
+  require every at: Int {
+    covers(beyond, at) == (scene.is_in_region(at, region) and not scene.is_in_footing(at, region))
+  }
+
+  require every at: Int {
+    covers(ledge, at) == (covers(beyond, at) and not is_near(at, footing, scene.max_ledge))
+  }
+
+  claim is_ledge_of(ledge, scene, region)
+
+  prove every at: Int { covers(ledge, at) == scene.is_in_ledge(at, region) } by {
+    near_by_pixels(at, footing, scene.max_ledge)
+    prove are_near(at, at, scene.max_ledge)
+  }
+}
+
+// No two regions share a pixel, so no two ledges begin at the same one.
+proof fn listing_a_ledge(ledges: [List<Span>], ledge: [Span], scene: Scene, region: Int) {
+  require is_tidy(scene.above.spans), is_tidy(ledge), is_ledge_of(ledge, scene, region)
+  require lists_ledges(ledges, scene, region),
+    every other in ledges { is_tidy(other) and other.size > 0 }
+  claim ledge.size == 0 or every other in ledges { other[0].start != ledge[0].start }
+  claim ledge.size > 0 or every at: Int { not scene.is_in_ledge(at, region) }
+
+  prove every other in ledges { covers(other, other[0].start) }
+
+  if ledge.size > 0 {
+    prove covers(ledge, ledge[0].start)
+    prove scene.is_in_region(ledge[0].start, region)
+    prove every earlier in 0..region { not scene.is_in_ledge(ledge[0].start, earlier) }
+  }
+}
+
+proof fn sharing_props_with(reports: [Ledge], next: Ledge) {
+  spec total = prop_count(reports) + next.props.size
+
+  require share_props(reports), total <= max_props, not next.is_cut_short or total == max_props
+
+  claim share_props(reports + [next]) and prop_count(reports + [next]) == total
+
+  prove every i in 0..reports.size { (reports + [next])[..i + 1] == reports[..i + 1] }
+}
+
+proof fn report_is_right(report: Ledge, spans: [Span], scene: Scene, region: Int) {
+  require is_report_on(report, spans, scene.layer, scene.max_ledge),
+    is_ledge_of(spans, scene, region)
+  claim scene.is_measured(report, region) and scene.is_advised(report, region)
+}
+
+proof fn report_begins_with(report: Ledge, spans: [Span], layer: Int, max_ledge: Int) {
+  require is_report_on(report, spans, layer, max_ledge), is_tidy(spans), spans.size > 0
+  claim spot_of(report.shape.first).at == spans[0].start
+
+  prove spots_through(spans, spans.size, layer).has(Spot { layer, at: spans[0].start })
+}
+
+proof fn reports_are_right(reports: [Ledge], ledges: [List<Span>], scene: Scene) {
+  require reports.size == ledges.size,
+    share_props(reports),
+    lists_ledges(ledges, scene, scene.above.shapes.size)
+  require every ledge in ledges { is_tidy(ledge) and ledge.size > 0 }
+  require every j in 0..ledges.size {
+    every i in 0..j { ledges[i][0].start < ledges[j][0].start }
+  }
+
+  require every i in 0..ledges.size {
+    is_report_on(reports[i], ledges[i], scene.layer, scene.max_ledge)
+  }
+
+  claim scene.is_reported_by(reports)
+
+  prove every i in 0..ledges.size { spot_of(reports[i].shape.first).at == ledges[i][0].start } by {
+    report_begins_with(reports[i], ledges[i], scene.layer, scene.max_ledge)
+  }
+
+  prove every i in 0..ledges.size {
+    every region in 0..scene.above.shapes.size {
+      if is_ledge_of(ledges[i], scene, region) {
+        scene.is_measured(reports[i], region) and scene.is_advised(reports[i], region)
+      }
+    }
+  } by {
+    report_is_right(reports[i], ledges[i], scene, region)
+  }
+}
