@@ -63,6 +63,7 @@ fn add_distant(edit distant: List<Span>, band: [Span], outer: Search) {
   proved require is_solid_layer(band), band.size > 0, outer.is_valid(), is_solid_layer(distant)
   proved require every span in distant { span.end < band[0].start }
   decreases band.size
+  claim terminates
   claim is_solid_layer(distant)
   claim every span in distant { span.end <= band[band.size - 1].end }
   claim every at: Int {

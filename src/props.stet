@@ -69,6 +69,7 @@ fn add_props(edit props: List<Int>, band: [Span], outer: Search, count: Size) {
   }
 
   decreases band.size
+  claim terminates
   claim are_added(props, old props, band, outer.radius, count)
 
   if props.size >= count { return }
