@@ -78,7 +78,7 @@ pub spec fn Scene.is_reported_by(self, ledges: [Ledge]) -> Bool {
   none_is_missed = every region in 0..@above.shapes.size {
     every at: Int {
       if @is_in_ledge(at, region) {
-        any ledge in ledges { @is_measured(ledge, region) }
+        any ledge in ledges { @is_measured(ledge, region) and @is_advised(ledge, region) }
       }
     }
   }
