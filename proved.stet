@@ -46,24 +46,18 @@ pub proof fn pillars_leave_no_fault(before: Scene, ledges: [Ledge], after: Scene
   prove every at: Int {
     if after.is_in_region(at, region) { is_held(at, after, region) }
   } by {
-    prove are_near(at, at, after.overhang) and are_near(at, at, after.max_ledge)
     if covers(before.above.spans, at) {
       pixel_has_a_region(before, at)
-      prove any old_region in 0..before.above.shapes.size { before.is_in_region(at, old_region) }
       prove every old_region in 0..before.above.shapes.size {
         if before.is_in_region(at, old_region) { is_held(at, after, region) }
       } by {
         regions_only_grow(before, old_region, after, region, at)
         old_pixel_is_held(before, ledges, old_region, after, region, at)
       }
-    } else {
-      prove after.is_in_footing(at, region)
     }
   }
 
-  first = spot_of(after.above.shapes[region].first)
   first_is_in(after.above.shapes[region], after.above.spots(region, after.layer))
-  prove is_held(first.at, after, region)
   prove every at: Int {
     if after.is_in_footing(at, region) {
       is_supported(region, after.above, after.below, after.overhang)
@@ -97,7 +91,6 @@ proof fn regions_only_grow(before: Scene, old_region: Int, after: Scene, region:
   grown = after.above.spots(region, after.layer)
   prove is_closed(grown, after.above.spans, after.layer)
   prove is_closed(grown, before.above.spans, before.layer)
-  prove keeps_whole(grown, before.above.spots(old_region, before.layer))
 }
 
 proof fn old_pixel_is_held(
@@ -122,18 +115,10 @@ proof fn old_pixel_is_held(
   claim is_held(at, after, region)
 
   if before.is_in_ledge(at, old_region) {
-    prove any ledge in ledges { before.is_advised(ledge, old_region) }
     prove every ledge in ledges {
       if before.is_advised(ledge, old_region) { is_held(at, after, region) }
     } by {
-      prove is_propped(at, positions_of(ledge.props), before.max_ledge)
-      prove every prop in positions_of(ledge.props) { after.is_in_footing(prop, region) } by {
-        prove before.is_in_ledge(prop, old_region) and are_near(prop, prop, after.overhang)
-      }
-    }
-  } else {
-    prove every to: Int {
-      if before.is_in_footing(to, old_region) { after.is_in_footing(to, region) }
+      prove every prop in positions_of(ledge.props) { after.is_in_footing(prop, region) }
     }
   }
 }

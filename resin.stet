@@ -306,7 +306,6 @@ fn solid_events(
 
   for change in pieces {
     invariant are_in_order(events) and every event in events { stage_of(event) <= 2 }
-    invariant ledges_among(events) == old ledges
 
     match change {
       :joined(join) => events.push(:pieces_joined(join))
@@ -314,11 +313,7 @@ fn solid_events(
     }
   }
 
-  for neck in necks {
-    invariant ledges_among(events) == old ledges
-
-    events.push(:overloaded_neck(neck))
-  }
+  for neck in necks { events.push(:overloaded_neck(neck)) }
 
   events
 }

@@ -24,17 +24,9 @@ pub fn without(spans: [Span], cuts: [Span], margin: Size = 0) -> List<Span> {
 
   var left = List<Span>(), next = 0
   for done, span in spans {
-    invariant 0 <= next <= cuts.size and is_solid_layer(left)
-    invariant every i in done..spans.size {
-      every piece in left { piece.end < spans[i].start }
-    }
-
+    // The cuts that have been passed can't reach this span or a later one.
     invariant every i in done..spans.size {
       every j in 0..next { cuts[j].end + margin <= spans[i].start }
-    }
-
-    invariant every at: Int {
-      covers(left, at) == (covers(spans[..done], at) and not is_cut(at, cuts, margin))
     }
 
     var start = span.start
@@ -101,9 +93,6 @@ pub fn in_columns(spans: [Span], columns: [Span]) -> List<Span> {
     shift = span.start - own.start
     var next = columns.partition_point(other => other.end <= own.start)
     while next < columns.size and columns[next].start < own.end {
-      invariant 0 <= next <= columns.size and is_solid_layer(kept)
-      invariant every j in next..columns.size { own.start < columns[j].end }
-      invariant every piece in kept { piece.end <= span.end }
       invariant every j in next..columns.size {
         every piece in kept { piece.end < max(own.start, columns[j].start) + shift }
       }

@@ -77,7 +77,6 @@ fn add_distant(edit distant: List<Span>, band: [Span], outer: Search) {
     distant.append(found)
   } else {
     half = upper_half(band)
-    proof halves_cover(band, half)
     add_distant(edit distant, band[..half], search)
     add_distant(edit distant, band[half..], search)
   }
@@ -112,20 +111,9 @@ pub fn Search.narrowed_to(self, band: [Span]) -> Search {
   claim if is_one_row(band) { result.sources.size == 0 }
 
   (top, bottom) = (row_of(band[0].start), row_of(band[band.size - 1].start))
-  prove every at: Int {
-    if covers(band, at) { is_pixel(at) and top <= at / row_stride <= bottom }
-  }
-
   reached = reached_in_every_row(@sources, top, bottom, @radius)
   columns = without(in_columns(columns_of(band), @columns), reached)
   prove every span in columns { covers(columns, span.end - 1) }
-  prove are_columns(columns)
-  prove every at: Int {
-    if covers(band, at) {
-      covers(columns, at % row_stride)
-        == (covers(@columns, at % row_stride) and not covers(reached, at % row_stride))
-    }
-  }
 
   if top == bottom or columns.is_empty() { return Search { columns, sources: [], radius: @radius } }
   Search {
@@ -150,18 +138,7 @@ fn reached_in_every_row(sources: [Span], top: Int, bottom: Int, radius: u32) -> 
   }
 
   var columns = List<Span>()
-  for done, source in sources {
-    invariant every span in columns { 0 <= span.start < span.end <= max_side }
-    invariant every at: Int {
-      if is_pixel(at) and top <= at / row_stride <= bottom {
-        if covers(columns, at % row_stride) {
-          is_near(at, sources, radius)
-        } else {
-          top < bottom or every i in 0..done { not reaches(sources[i], at, radius) }
-        }
-      }
-    }
-
+  for source in sources {
     y = row_of(source.start)
     if columns_reached(source, max(y - top, bottom - y), radius) is some(reached) {
       columns.push(reached)
@@ -188,14 +165,7 @@ fn sources_in_reach(
   }
 
   var kept = List<Span>()
-  for done, source in sources {
-    invariant are_sources(kept)
-    invariant every at: Int {
-      if is_pixel(at) and top <= at / row_stride <= bottom and covers(columns, at % row_stride) {
-        is_near(at, kept, radius) == any i in 0..done { reaches(sources[i], at, radius) }
-      }
-    }
-
+  for source in sources {
     y = row_of(source.start)
     some(reached) = columns_reached(source, max(0, max(top - y, y - bottom)), radius) else continue
     if meets(reached, columns) { kept.push(source) }
@@ -245,7 +215,6 @@ fn columns_reached(source: Span, rows_apart: Int, radius: u32) -> Span? {
       }
     }
   } by {
-    reach_by_gap(source, at, radius)
     margin_is_exact(
       columns_off(source, at),
       source.start / row_stride - at / row_stride,

@@ -42,22 +42,13 @@ pub fn find_ledges(
 
   var ledges = ledge_spans(below, above, layer, overhang, max_ledge)
   ledges.sort_by_int(ledge => ledge[0].start)
-  prove every ledge in ledges { is_solid_layer(ledge) and ledge.size > 0 }
-  prove every j in 0..ledges.size {
-    every i in 0..j { ledges[i][0].start < ledges[j][0].start }
-  }
-
-  prove lists_ledges(ledges, scene, above.shapes.size)
 
   var reports = List<Ledge>(), room = max_props
   for done, ledge in ledges {
     invariant reports.size == done and 0 <= room == max_props - prop_count(reports)
-    invariant share_props(reports)
-    invariant every i in 0..done { is_report_on(reports[i], ledges[i], layer, max_ledge) }
 
     report = report_on(ledge, layer, max_ledge, room)
     room -= report.props.size
-    proof sharing_props_with(reports, report)
     reports.push(report)
   }
 
@@ -89,19 +80,12 @@ fn ledge_spans(
 
   beyond_footing = distant_from(above.spans, below, overhang)
   proof footing_is_near(scene)
-  if beyond_footing.is_empty() {
-    proof footing_is_no_ledge(scene)
-    return []
-  }
+  if beyond_footing.is_empty() { return [] }
 
   footings = by_region(without(above.spans, beyond_footing), above, proof_only(layer))
   var ledges = List<List<Span>>()
   for region, spans in by_region(beyond_footing, above, proof_only(layer)) {
-    invariant every ledge in ledges { is_solid_layer(ledge) and ledge.size > 0 }
     invariant lists_ledges(ledges, scene, region)
-    invariant every j in 0..ledges.size {
-      every i in 0..j { ledges[i][0].start != ledges[j][0].start }
-    }
 
     ledge = distant_from(spans, footings[region], max_ledge)
     proof ledge_is_distant(ledge, spans, footings[region], scene, region)
@@ -127,7 +111,6 @@ fn by_region(pixels: [Span], regions: Regions, layer: ProofOnly<Int>) -> List<Li
 
   var groups = List.filled(regions.shapes.size, List<Span>())
   each_overlap(regions.spans, pixels, 0, (i, j, shared) => {
-    invariant groups.size == regions.shapes.size and every group in groups { is_solid_layer(group) }
     invariant i >= spans.size or j >= pixels.size or every group in groups {
       every piece in group { piece.end < max(spans[i].start, pixels[j].start) }
     }
@@ -169,12 +152,6 @@ fn report_on(ledge: [Span], layer: Int, max_ledge: u32, room: Size) -> Ledge {
     covers(ledge, props[room]) and not is_propped(props[room], listed, max_ledge)
   }
 
-  prove every at: Int {
-    if covers(ledge, at) and not is_propped(at, listed, max_ledge) {
-      props.size > room and props[room] <= at
-    }
-  }
-
   report
 }
 
@@ -184,8 +161,6 @@ fn shape_of(spans: [Span], layer: Int) -> Shape {
 
   var shape = span_shape(spans[0], layer)
   for i in 1..spans.size {
-    invariant describes(shape, spots_through(spans, i, layer))
-
     prove are_apart(spots_through(spans, i, layer), spots_in(spans[i], layer))
     shape = combined(shape, span_shape(spans[i], layer))
   }

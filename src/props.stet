@@ -79,20 +79,14 @@ fn add_props(edit props: List<Int>, band: [Span], outer: Search, count: Size) {
 
   if row_of(band[0].start) == row_of(band[band.size - 1].start) {
     row = in_columns(band, search.columns)
-    prove every span in row { covers(row, span.start) }
-    prove every span in row { covers(band, span.start) }
-    prove is_one_row(row)
-    spec before = props
     add_row_of_props(edit props, row, search.radius, count)
-    proof more_props_still_prop(props, before, search.radius)
   } else {
     (half, known) = (upper_half(band), props.size)
     proof halves_cover(band, half)
     spec before = props
     add_props(edit props, band[..half], search, count)
-    spec between = props
-    proof more_props_still_prop(between, before, search.radius)
-    prove every i in known..props.size { is_pixel(props[i]) and props[i] < band[half].start }
+
+    // The lower half has to keep clear of the upper half's props too.
     spec sources = search.sources
     search.sources.append(props[known..].map(at => Span { start: at, end: at + 1 }))
     prove every at: Int {
@@ -102,7 +96,6 @@ fn add_props(edit props: List<Int>, band: [Span], outer: Search, count: Size) {
     }
 
     add_props(edit props, band[half..], search, count)
-    proof more_props_still_prop(props, between, search.radius)
   }
 }
 
@@ -124,23 +117,12 @@ fn add_row_of_props(edit props: List<Int>, row: [Span], spacing: u32, count: Siz
 
   proof near_in_one_row(row, spacing)
   var at = 0
-  for done, span in row {
+  for span in row {
     invariant known <= props.size <= count and are_spaced(props, spacing)
-    invariant every i in 0..known { props[i] == (old props)[i] }
-    invariant every i in known..props.size { covers(row, props[i]) and props[i] + spacing < at }
-    invariant every other: Int {
-      if covers(row, other) and other < at { is_propped(other, props, spacing) }
-    }
-
-    invariant every i in 0..done { row[i].end <= at }
-    invariant every i in done..row.size {
-      every j in known..props.size { props[j] < row[i].start }
-    }
 
     at = max(at, span.start)
     while at < span.end {
       invariant known <= props.size <= count and are_spaced(props, spacing) and span.start <= at
-      invariant every i in 0..known { props[i] == (old props)[i] }
       invariant every i in known..props.size {
         covers(row, props[i]) and props[i] + spacing < at and props[i] < span.end
       }

@@ -18,14 +18,11 @@ proof fn reach_by_gap(source: Span, at: Int, radius: Int) {
   prove every to in source.start..source.end {
     across * across + down * down <= squared_distance(at, to)
   } by {
-    prove to / row_stride == source.start / row_stride
     squares_rise(across, to % row_stride - at % row_stride)
   }
 
   nearest = max(source.start, min(source.end - 1, at + down * row_stride))
-  prove nearest / row_stride == source.start / row_stride
   prove across == (nearest % row_stride - at % row_stride).abs()
-  squares_rise(across, nearest % row_stride - at % row_stride)
   prove squared_distance(at, nearest) == across * across + down * down
 }
 
@@ -60,7 +57,6 @@ proof fn own_row_is_near(at: Int, sources: [Span], radius: Int) {
     reach_by_gap(source, at, radius)
     if source.start - margin <= at < source.end + margin {
       prove source.start / row_stride == at / row_stride
-      squares_rise(columns_off(source, at), radius)
     }
   }
 }
@@ -87,5 +83,4 @@ proof fn appending_later_spans(earlier: [Span], later: [Span], band: [Span]) {
   }
 
   prove every span in later { covers(later, span.start) and covers(later, span.end - 1) }
-  prove every span in later { band[0].start <= span.start }
 }

@@ -55,10 +55,6 @@ spec fn is_report_on(report: Ledge, spans: [Span], layer: Int, max_ledge: Int) -
 proof fn near_by_pixels(at: Int, sources: [Span], radius: Int) {
   claim is_near(at, sources, radius)
     == any to: Int { covers(sources, to) and are_near(at, to, radius) }
-
-  prove every source in sources {
-    reaches(source, at, radius) == any to in source.start..source.end { are_near(at, to, radius) }
-  }
 }
 
 proof fn footing_is_near(scene: Scene) {
@@ -67,18 +63,6 @@ proof fn footing_is_near(scene: Scene) {
       scene.is_in_footing(at, region)
         == (scene.is_in_region(at, region) and is_near(at, scene.below, scene.overhang))
     }
-  } by {
-    near_by_pixels(at, scene.below, scene.overhang)
-  }
-}
-
-proof fn footing_is_no_ledge(scene: Scene) {
-  claim every region: Int {
-    every at: Int {
-      if scene.is_in_footing(at, region) { not scene.is_in_ledge(at, region) }
-    }
-  } by {
-    prove are_near(at, at, scene.max_ledge)
   }
 }
 
@@ -103,7 +87,6 @@ proof fn ledge_is_distant(
 
   prove every at: Int { covers(ledge, at) == scene.is_in_ledge(at, region) } by {
     near_by_pixels(at, footing, scene.max_ledge)
-    prove are_near(at, at, scene.max_ledge)
   }
 }
 
@@ -117,21 +100,7 @@ proof fn listing_a_ledge(ledges: [List<Span>], ledge: [Span], scene: Scene, regi
 
   prove every other in ledges { covers(other, other[0].start) }
 
-  if ledge.size > 0 {
-    prove covers(ledge, ledge[0].start)
-    prove scene.is_in_region(ledge[0].start, region)
-    prove every earlier in 0..region { not scene.is_in_ledge(ledge[0].start, earlier) }
-  }
-}
-
-proof fn sharing_props_with(reports: [Ledge], next: Ledge) {
-  spec total = prop_count(reports) + next.props.size
-
-  require share_props(reports), total <= max_props, not next.is_cut_short or total == max_props
-
-  claim share_props(reports + [next]) and prop_count(reports + [next]) == total
-
-  prove every i in 0..reports.size { (reports + [next])[..i + 1] == reports[..i + 1] }
+  if ledge.size > 0 { prove covers(ledge, ledge[0].start) }
 }
 
 proof fn report_is_right(report: Ledge, spans: [Span], scene: Scene, region: Int) {

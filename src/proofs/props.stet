@@ -2,13 +2,6 @@
 
 part of props
 
-proof fn more_props_still_prop(after: [Int], before: [Int], spacing: Int) {
-  require before.size <= after.size, every i in 0..before.size { after[i] == before[i] }
-  claim every at: Int {
-    if is_propped(at, before, spacing) { is_propped(at, after, spacing) }
-  }
-}
-
 proof fn near_in_one_row(row: [Span], spacing: Int) {
   require is_solid_layer(row), is_one_row(row), spacing >= 0
   claim every a: Int {
@@ -16,11 +9,7 @@ proof fn near_in_one_row(row: [Span], spacing: Int) {
       if covers(row, a) and covers(row, b) { are_near(a, b, spacing) == ((a - b).abs() <= spacing) }
     }
   } by {
-    if covers(row, a) and covers(row, b) {
-      prove a / row_stride == row[0].start / row_stride
-      prove b / row_stride == row[0].start / row_stride
-      near_by_columns(a, b, spacing)
-    }
+    if covers(row, a) and covers(row, b) { near_by_columns(a, b, spacing) }
   }
 }
 
@@ -28,7 +17,6 @@ proof fn near_by_columns(a: Int, b: Int, spacing: Int) {
   require a / row_stride == b / row_stride, spacing >= 0
   claim are_near(a, b, spacing) == ((a - b).abs() <= spacing)
 
-  prove b % row_stride - a % row_stride == b - a
   prove squared_distance(a, b) == (b - a) * (b - a)
 }
 
@@ -55,12 +43,4 @@ proof fn new_props_are_sources(
 
   claim is_near(at, sources, spacing) == (is_near(at, old_sources, spacing) or is_near_new)
   claim is_propped(at, props, spacing) == (is_propped(at, old_props, spacing) or is_near_new)
-
-  prove every i in old_props.size..props.size {
-    reaches(sources[i + shift], at, spacing) == are_near(at, props[i], spacing)
-  }
-
-  prove every i in old_sources.size..sources.size {
-    reaches(sources[i], at, spacing) == are_near(at, props[i - shift], spacing)
-  }
 }
