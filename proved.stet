@@ -3,12 +3,10 @@
 
 import ./src/footings { Scene, positions_of }
 import ./src/ledges { Ledge }
-import ./src/props { are_near, is_propped }
-import ./src/reach { squared_distance }
-import ./src/regions { is_closed, is_region }
-import ./src/shapes { first_is_in, spot_of }
+import ./src/props { are_near }
+import ./src/regions { is_closed }
+import ./src/shapes { first_is_in }
 import ./src/spans { covers }
-import ./src/spots { Spot, is_within, keeps_whole }
 import ./src/support { is_supported }
 
 // The second scene is the first, with pillars added. All that's new in its layer has a pixel

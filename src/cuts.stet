@@ -1,9 +1,7 @@
 // Cuts pixels out of a layer's spans. A set of columns is written as the spans that they cover in
 // row 0.
 
-import ./spans {
-  Span, column_of, covers, in_one_row, is_solid_layer, is_tidy, max_side, row_stride, union_of,
-}
+import ./spans { Span, column_of, covers, is_solid_layer, is_tidy, max_side, row_stride, union_of }
 
 pub spec fn are_columns(spans: [Span]) -> Bool {
   is_solid_layer(spans) and every span in spans { span.end <= max_side }

@@ -3,7 +3,7 @@
 part proofs/ledges
 
 import ./cuts { without }
-import ./distant { distant_from, is_near, reaches }
+import ./distant { distant_from, is_near }
 import ./footings { Scene, positions_of, prop_count, share_props }
 import ./props { are_near, are_spaced, first_props, is_propped }
 import ./regions { Regions }

@@ -3,10 +3,8 @@
 part proofs/props
 
 import ./cuts { in_columns }
-import ./distant {
-  Search, are_sources, halves_cover, is_near, is_one_row, is_pixel, reaches, upper_half,
-}
-import ./reach { squared_distance, squares_rise }
+import ./distant { Search, halves_cover, is_near, is_one_row, upper_half }
+import ./reach { squared_distance }
 import ./spans { Span, covers, is_solid_layer, row_of, row_stride }
 
 pub spec fn are_near(a: Int, b: Int, radius: Int) -> Bool {
