@@ -1,7 +1,12 @@
 # Notes
 
 ## Open questions
-None.
+1. Where should a lone prop go if its ledge's middle can't hold it up? The ticket says the middle, but
+   that can break rule 8. Take an island that's an L of 5 pixels each way, with its corner as its
+   first cell, at `overhang` 0 and `max_ledge` 4. The corner reaches all of it, so it needs one prop.
+   Its middle is halfway along one arm, 4.5 from the other's tip, so a pillar there leaves a ledge.
+   Rule 8 wins, and such a prop stays at the first cell. It could go to the most central cell that
+   does hold instead, which would take a search.
 
 ## Rules that always hold
 1. Every new piece with no support within the allowed overhang is reported at its first layer, and
@@ -17,6 +22,9 @@ None.
 8. If no report was cut short, and a pillar of one pixel is added from the plate up to each prop, then
    the print has no ledge and no unsupported start under the same settings.
 9. `max_ledge` changes no event but the ledges.
+10. A prop is a cell of its own ledge.
+11. Moving a lone prop to the middle changes no report's number of props, and nothing else in any
+    event.
 
 ## Other rules
 ### Regions and support
@@ -41,6 +49,12 @@ None.
 - A cavity's ceiling is a ledge like any other, since routing a support is the slicer's job.
 - Take a ledge's cells by row, and then by column. Each that's further than `max_ledge` from all of
   this ledge's earlier props is a prop, and they're listed in that order.
+- If that gives just one prop, it goes to the ledge's middle instead. That's the ledge's cell that's
+  nearest to the center of its box, which may fall between pixels (the earliest, if there's a tie).
+  A ledge that needs more keeps its props, even if it's cut short and lists only one.
+- A lone prop stays at the first cell if a pillar under the middle would leave some of the ledge too
+  far from the footing. That pillar gives footing to all of the region that's within the overhang of
+  it. Other props' pillars aren't counted on.
 - A layer's 100,000 props go to its reports in order. A report that's left with fewer than it needs,
   even none, is cut short. Its count, box and first cell are still exact.
 - With `max_ledge` at 40, the 12K plate of knights takes at most three times as long as with it off.
