@@ -5,6 +5,7 @@ part proofs/ledges
 import ./cuts { without }
 import ./distant { distant_from, is_near }
 import ./footings { Scene, positions_of, prop_count, share_props }
+import ./middles { middle_of }
 import ./props { are_near, are_spaced, first_props, is_propped }
 import ./regions { Regions }
 import ./shapes { Cell, Shape, cell_at, combined, describes, span_shape, spot_of }
@@ -15,11 +16,15 @@ import ./spots { Spot, Spots, are_apart, spots_in, together }
 pub data Ledge {
   shape: Shape,
   // The cells that a support's tip should go under, by row and then by column. Each is further than
-  // `max_ledge` from those before it.
+  // `max_ledge` from those before it. If one is enough, it's the cell that's nearest to the center
+  // of the box, unless a support there would leave a ledge.
   props: List<Cell>,
   // The ledge needs more props than these, but its layer has listed all that it may.
   is_cut_short: Bool,
 }
+
+// The pixels of a region that aren't in its footing, and those of them that are its ledge.
+data Overreach { beyond_footing: List<Span>, ledge: List<Span> }
 
 // How many props a layer's reports may list between them.
 const max_props = 100_000
@@ -40,40 +45,52 @@ pub fn find_ledges(
     layer >= 0
   claim scene.is_reported_by(result)
 
-  var ledges = ledge_spans(below, above, layer, overhang, max_ledge)
-  ledges.sort_by_int(ledge => ledge[0].start)
+  var overreaches = find_overreaches(below, above, layer, overhang, max_ledge)
+  overreaches.sort_by_int(overreach => overreach.ledge[0].start)
 
   var reports = List<Ledge>(), room = max_props
-  for done, ledge in ledges {
+  for done, overreach in overreaches {
     invariant reports.size == done and 0 <= room == max_props - prop_count(reports)
 
-    report = report_on(ledge, layer, max_ledge, room)
+    var report = report_on(overreach.ledge, layer, max_ledge, room)
+    if report.props.size == 1 and not report.is_cut_short {
+      middle = middle_of(overreach.ledge, report.shape)
+      if is_held_by(overreach, middle, overhang, max_ledge) {
+        report.props[0] = cell_at(middle, layer)
+      }
+    }
+
     room -= report.props.size
     reports.push(report)
   }
 
-  proof reports_are_right(reports, ledges, scene)
+  proof reports_are_right(reports, overreaches, scene)
   reports
 }
 
-// Returns the pixels of each ledge.
-fn ledge_spans(
+// Returns the overreach of each region that has a ledge.
+fn find_overreaches(
   below: [Span],
   above: Regions,
   layer: Int,
   overhang: u32,
   max_ledge: u32,
-) -> List<List<Span>> {
+) -> List<Overreach> {
   spec scene = Scene { below, above, layer, overhang, max_ledge }
 
   proved require is_solid_layer(below),
     is_solid_layer(above.spans),
     above.is_measured(0, layer),
     layer >= 0
-  claim every ledge in result { is_solid_layer(ledge) and ledge.size > 0 }
+  claim every overreach in result {
+    is_solid_layer(overreach.beyond_footing)
+      and is_solid_layer(overreach.ledge)
+      and overreach.ledge.size > 0
+  }
+
   claim lists_ledges(result, scene, above.shapes.size)
   claim every j in 0..result.size {
-    every i in 0..j { result[i][0].start != result[j][0].start }
+    every i in 0..j { result[i].ledge[0].start != result[j].ledge[0].start }
   }
 
   if layer == 0 { return [] }
@@ -83,17 +100,17 @@ fn ledge_spans(
   if beyond_footing.is_empty() { return [] }
 
   footings = by_region(without(above.spans, beyond_footing), above, proof_only(layer))
-  var ledges = List<List<Span>>()
-  for region, spans in by_region(beyond_footing, above, proof_only(layer)) {
-    invariant lists_ledges(ledges, scene, region)
+  var overreaches = List<Overreach>()
+  for region, spans in take by_region(beyond_footing, above, proof_only(layer)) {
+    invariant lists_ledges(overreaches, scene, region)
 
     ledge = distant_from(spans, footings[region], max_ledge)
     proof ledge_is_distant(ledge, spans, footings[region], scene, region)
-    proof listing_a_ledge(ledges, ledge, scene, region)
-    if not ledge.is_empty() { ledges.push(ledge) }
+    proof listing_a_ledge(overreaches, ledge, scene, region)
+    if not ledge.is_empty() { overreaches.push(Overreach { beyond_footing: spans, ledge }) }
   }
 
-  ledges
+  overreaches
 }
 
 // Returns those of the pixels that are in each region.
@@ -153,6 +170,23 @@ fn report_on(ledge: [Span], layer: Int, max_ledge: u32, room: Size) -> Ledge {
   }
 
   report
+}
+
+// Says whether a pillar under this cell of the ledge would leave the region no ledge.
+fn is_held_by(overreach: Overreach, prop: Int, overhang: u32, max_ledge: u32) -> Bool {
+  proved require is_solid_layer(overreach.beyond_footing),
+    is_solid_layer(overreach.ledge),
+    covers(overreach.ledge, prop)
+
+  Overreach { beyond_footing, ledge } = overreach
+
+  // The prop's own pixel usually reaches all of the ledge.
+  pillar = [Span { start: prop, end: prop + 1 }]
+  left = distant_from(ledge, pillar, max_ledge)
+  if left.is_empty() { return true }
+
+  new_footing = without(beyond_footing, distant_from(beyond_footing, pillar, overhang))
+  distant_from(left, new_footing, max_ledge).is_empty()
 }
 
 fn shape_of(spans: [Span], layer: Int) -> Shape {

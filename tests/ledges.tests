@@ -1,6 +1,7 @@
 // Examples of ledges and their props. Ranges include both ends.
 
 import resin { Cell, Event, Inspector, Ledge, Run, Settings, Shape }
+import ./pictures { runs_in }
 
 fn block(top: Int, bottom: Int, left: Int, right: Int) -> List<Run> {
   List.filled_by(bottom - top + 1, i => Run {
@@ -70,7 +71,7 @@ test "all of an island is a ledge, and its props hold it up" {
 test "an island is a ledge at the largest max_ledge too" {
   island = strip(8, 10, 17)
   expect inspect([[], columns(10, 17)], u32.max_value(), u32.max_value())
-    == [:unsupported_start(island), ledge(island, props_at([10])), :loose_piece(island)]
+    == [:unsupported_start(island), ledge(island, props_at([13])), :loose_piece(island)]
 }
 
 test "a cavity's lid is a ledge" {
@@ -128,4 +129,81 @@ test "props go to the ledge with the earlier first cell, though its region is th
   post = block(0, 3, 0, 0)
   expect listed([post, post + columns(1, 5, y: 3) + columns(2, 99_999, y: 1)])
     == [(99_998, false), (2, true)]
+}
+
+// The ledges of a second layer.
+fn ledges_on(below: List<Run>, above: List<Run>, overhang: u32, max_ledge: u32) -> List<Event> {
+  inspect([below, above], overhang, max_ledge).filter(event => event is :ledge(_))
+}
+
+// Cells of layer 1, whose first is the corner of their box.
+fn boxed(volume: Int, top: Int, bottom: Int, left: Int, right: Int) -> Shape {
+  Shape { volume, first: cell(1, top, left), low: cell(1, top, left), high: cell(1, bottom, right) }
+}
+
+test "a sword tip's prop is in its middle" {
+  tip = block(28, 32, 74, 74) + block(29, 31, 73, 75) + columns(72, 76, y: 30)
+  shape = Shape { ..boxed(13, 28, 32, 72, 76), first: cell(1, 28, 74) }
+  expect ledges_on(columns(0, 0), tip, 2, 40) == [ledge(shape, [cell(1, 30, 74)])]
+}
+
+test "a tie for the middle goes to the earliest cell" {
+  expect ledges_on(columns(0, 0), block(10, 11, 10, 13), 2, 40)
+    == [ledge(boxed(8, 10, 11, 10, 13), [cell(1, 10, 11)])]
+}
+
+test "the end of a blade has its prop in the middle, until it needs two" {
+  expect inspect(blade(14), 2, 5) == [ledge(strip(5, 10, 14), props_at([12]))]
+  expect inspect(blade(15), 2, 5) == [ledge(strip(6, 10, 15), props_at([12]))]
+  expect inspect(blade(16), 2, 5) == [ledge(strip(7, 10, 16), props_at([10, 16]))]
+}
+
+test "a ring's prop is on the ring" {
+  ring =
+    block(10, 10, 10, 14) + block(11, 13, 10, 10) + block(11, 13, 14, 14) + block(14, 14, 10, 14)
+  expect ledges_on(columns(0, 0), ring, 2, 40)
+    == [ledge(boxed(16, 10, 14, 10, 14), [cell(1, 10, 12)])]
+}
+
+test "a ledge in two parts has one middle" {
+  post = block(0, 2, 0, 0)
+  expect ledges_on(post, post + columns(1, 5) + columns(1, 8, y: 2), 0, 4)
+    == [ledge(boxed(5, 0, 2, 5, 8), [cell(1, 2, 6)])]
+}
+
+test "a layer's last prop goes to the middle only if its ledge needs no more" {
+  bar = columns(0, 299_997)
+  first = ledge(strip(299_995, 3, 299_997), List.filled_by(99_999, i => cell(1, 0, 3 + 3 * i)))
+  expect ledges_on(columns(0, 0), bar + columns(0, 2, y: 5), 0, 2)
+    == [first, ledge(boxed(3, 5, 5, 0, 2), [cell(1, 5, 1)])]
+  expect ledges_on(columns(0, 0), bar + columns(0, 4, y: 5), 0, 2)
+    == [first, ledge(boxed(5, 5, 5, 0, 4), [cell(1, 5, 0)], is_cut_short: true)]
+}
+
+test "the largest island's prop is in its middle" {
+  expect ledges_on(columns(0, 0), block(2, 999_999, 0, 999_999), 0, 2_000_000)
+    == [ledge(boxed(999_998_000_000, 2, 999_999, 0, 999_999), [cell(1, 500_000, 499_999)])]
+}
+
+test "a lone prop stays at the first cell just if a pillar under the middle would leave a ledge" {
+  (post, ell) = (columns(0, 0), columns(10, 14, y: 10) + block(11, 14, 10, 10))
+  (shape, corner, middle) = (boxed(9, 10, 14, 10, 14), cell(1, 10, 10), cell(1, 10, 12))
+  under_middle = post + columns(12, 12, y: 10)
+  for (overhang, max_ledge, prop) in [
+    (0, 4, corner),
+    (1, 4, corner),
+    (2, 4, middle),
+    (0, 5, middle),
+  ] {
+    expect ledges_on(post, ell, u32(overhang), u32(max_ledge)) == [ledge(shape, [prop])]
+    expect ledges_on(under_middle, ell, u32(overhang), u32(max_ledge)).is_empty()
+      == (prop == middle)
+  }
+}
+
+test "a pillar under the middle gives footing to pixels outside the ledge too" {
+  // Only row 2 of the stem is near enough to the tip in row 4.
+  twig = runs_in("####/...#/...#/...#/####/...###")
+  expect ledges_on(columns(5, 5, y: 5), twig, 1, 4)
+    == [ledge(boxed(6, 0, 4, 0, 3), [cell(1, 1, 3)])]
 }

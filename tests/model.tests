@@ -20,26 +20,45 @@ pub fn expected_events(print: Print, layer: Int, overhang: Int) -> List<Event> {
   solid_events(print, layer, overhang) + hollow_events(print, layer)
 }
 
-// The cells of each ledge in this layer, in order.
-pub fn ledges_in(print: Print, layer: Int, overhang: Int, max_ledge: Int) -> List<List<Cell>> {
+// The report on each ledge in this layer, in order. The model's prints are too small for one to be
+// cut short.
+pub fn ledges_in(print: Print, layer: Int, overhang: Int, max_ledge: Int) -> List<Ledge> {
   if layer == 0 { return [] }
   below = print.solid_in(layer - 1)
-  ledges = components(print.solid_in(layer), []).map(region => {
-    footing = region.filter(cell => is_within(cell, overhang, below))
-    region.filter(cell => not is_within(cell, max_ledge, footing))
-  })
+  var ledges = List<Ledge>()
+  for region in components(print.solid_in(layer), []) {
+    cells = ledge_of(region, below, overhang, max_ledge)
+    if cells.is_empty() { continue }
 
-  ledges.filter(ledge => not ledge.is_empty()).sorted_by(ledge => ledge[0])
-}
+    var props = List<Cell>()
+    for cell in cells {
+      if not is_within(cell, max_ledge, props) { props.push(cell) }
+    }
 
-// The model's prints are too small for a report to be cut short.
-pub fn ledge_event(cells: [Cell], max_ledge: Int) -> Event {
-  var props = List<Cell>()
-  for cell in cells {
-    if not is_within(cell, max_ledge, props) { props.push(cell) }
+    middle = middle_of(cells)
+    pillar = Cell { ..middle, layer: layer - 1 }
+    if props.size == 1 and ledge_of(region, below + [pillar], overhang, max_ledge).is_empty() {
+      props = [middle]
+    }
+
+    ledges.push(Ledge { shape: shape_of(cells), props, is_cut_short: false })
   }
 
-  :ledge(Ledge { shape: shape_of(cells), props, is_cut_short: false })
+  ledges.sorted_by(ledge => ledge.shape.first)
+}
+
+fn ledge_of(region: [Cell], below: [Cell], overhang: Int, max_ledge: Int) -> List<Cell> {
+  footing = region.filter(cell => is_within(cell, overhang, below))
+  region.filter(cell => not is_within(cell, max_ledge, footing))
+}
+
+// Halves and their squares are exact as floats.
+fn middle_of(cells: [Cell]) -> Cell {
+  Shape { low, high, .. } = shape_of(cells)
+  (y, x) = (F64(low.y + high.y) / 2.0, F64(low.x + high.x) / 2.0)
+  cells.sorted_by(
+    cell => ((F64(cell.y) - y).powi(2) + (F64(cell.x) - x).powi(2), cell.y, cell.x)
+  )[0]
 }
 
 fn is_within(cell: Cell, distance: Int, others: [Cell]) -> Bool {

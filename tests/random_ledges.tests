@@ -2,7 +2,7 @@
 
 import random { Rng }
 import resin { Cell, Event, Inspector, Settings }
-import ./model { Print, ledge_event, ledges_in }
+import ./model { Print, ledges_in }
 import ./prints { random_print, untidy_runs }
 
 // Noise has many small ledges, and blocks have long ones.
@@ -38,16 +38,32 @@ fn inspect(print: Print, settings: Settings, edit rng: Rng) -> List<List<Event>>
   events
 }
 
+fn expect_the_models_ledges(print: Print, settings: Settings, edit rng: Rng) {
+  max_ledge = settings.max_ledge else panic("it's on")
+  for layer, events in inspect(print, settings, edit rng) {
+    expect events.filter(event => event is :ledge(_))
+      == ledges_in(print, layer, settings.overhang, max_ledge).map(ledge => Event.ledge(ledge))
+  }
+}
+
+fn expect_pillars_to_hold(print: Print, settings: Settings, edit rng: Rng) {
+  var propped = copy print
+  for event in inspect(print, settings, edit rng).flat_map(events => events) {
+    :ledge(ledge) = event else continue
+    for prop in ledge.props {
+      for layer in 0..prop.layer { propped.solid.add(Cell { ..prop, layer }) }
+    }
+  }
+
+  for events in inspect(propped, settings, edit rng) {
+    expect not events.any(event => event is :ledge(_) | :unsupported_start(_))
+  }
+}
+
 test "each layer has just the ledges and props that the model finds, in order" (seed: u64) {
   var rng = random.new(seed)
   for print in random_prints(edit rng) {
-    settings = random_settings(edit rng)
-    max_ledge = settings.max_ledge else panic("it's on")
-    for layer, events in inspect(print, settings, edit rng) {
-      expect events.filter(event => event is :ledge(_))
-        == ledges_in(print, layer, settings.overhang, max_ledge)
-          .map(ledge => ledge_event(ledge, max_ledge))
-    }
+    expect_the_models_ledges(print, random_settings(edit rng), edit rng)
   }
 }
 
@@ -65,17 +81,38 @@ test "the other events are the very same as with ledges off" (seed: u64) {
 test "a pillar up to each prop leaves no ledge and no unsupported start" (seed: u64) {
   var rng = random.new(seed)
   for print in random_prints(edit rng) {
-    settings = random_settings(edit rng)
-    var propped = copy print
-    for event in inspect(print, settings, edit rng).flat_map(events => events) {
-      :ledge(ledge) = event else continue
-      for prop in ledge.props {
-        for layer in 0..prop.layer { propped.solid.add(Cell { ..prop, layer }) }
-      }
-    }
+    expect_pillars_to_hold(print, random_settings(edit rng), edit rng)
+  }
+}
 
-    for events in inspect(propped, settings, edit rng) {
-      expect not events.any(event => event is :ledge(_) | :unsupported_start(_))
+// A few thin strokes that branch from one another, in midair or on one post. The middle of such a
+// shape is often further from its tips than its first cell is.
+fn random_twig(edit rng: Rng) -> Print {
+  var cells: List<Cell> = [Cell { layer: 1, y: rng.below(12), x: rng.below(12) }]
+  for _ in 0..2 + rng.below(3) {
+    var cell = cells[rng.below(cells.size)]
+    (down, across) = [(0, 1), (1, 0), (0, -1), (-1, 0)][rng.below(4)]
+    for _ in 0..3 + rng.below(6) {
+      cell = Cell { ..cell, y: (cell.y + down).clamp(0, 11), x: (cell.x + across).clamp(0, 11) }
+      cells.push(cell)
+    }
+  }
+
+  if rng.chance(0.5) {
+    cells.push(Cell { ..cells[rng.below(cells.size)], layer: 0 })
+  }
+
+  Print { side: 12, layers: 2, solid: Set.of(cells) }
+}
+
+test "a twig's props are the model's and hold it up, at each max_ledge" (seed: u64) {
+  var rng = random.new(seed)
+  for _ in 0..40 {
+    (print, overhang) = (random_twig(edit rng), rng.below(3))
+    for max_ledge in 2..12 {
+      settings = Settings { overhang: u32(overhang), max_load: 100, max_ledge: u32(max_ledge) }
+      expect_the_models_ledges(print, settings, edit rng)
+      expect_pillars_to_hold(print, settings, edit rng)
     }
   }
 }

@@ -21,14 +21,14 @@ spec fn is_ledge_of(spans: [Span], scene: Scene, region: Int) -> Bool {
 }
 
 // These are the ledges of the first `count` regions.
-spec fn lists_ledges(ledges: [List<Span>], scene: Scene, count: Int) -> Bool {
-  (every ledge in ledges {
-    any region in 0..count { is_ledge_of(ledge, scene, region) }
+spec fn lists_ledges(overreaches: [Overreach], scene: Scene, count: Int) -> Bool {
+  (every overreach in overreaches {
+    any region in 0..count { is_ledge_of(overreach.ledge, scene, region) }
   })
     and every region in 0..count {
       every at: Int {
         if scene.is_in_ledge(at, region) {
-          any ledge in ledges { is_ledge_of(ledge, scene, region) }
+          any overreach in overreaches { is_ledge_of(overreach.ledge, scene, region) }
         }
       }
     }
@@ -91,14 +91,14 @@ proof fn ledge_is_distant(
 }
 
 // No two regions share a pixel, so no two ledges begin at the same one.
-proof fn listing_a_ledge(ledges: [List<Span>], ledge: [Span], scene: Scene, region: Int) {
+proof fn listing_a_ledge(earlier: [Overreach], ledge: [Span], scene: Scene, region: Int) {
   require is_tidy(scene.above.spans), is_tidy(ledge), is_ledge_of(ledge, scene, region)
-  require lists_ledges(ledges, scene, region),
-    every other in ledges { is_tidy(other) and other.size > 0 }
-  claim ledge.size == 0 or every other in ledges { other[0].start != ledge[0].start }
+  require lists_ledges(earlier, scene, region),
+    every other in earlier { is_tidy(other.ledge) and other.ledge.size > 0 }
+  claim ledge.size == 0 or every other in earlier { other.ledge[0].start != ledge[0].start }
   claim ledge.size > 0 or every at: Int { not scene.is_in_ledge(at, region) }
 
-  prove every other in ledges { covers(other, other[0].start) }
+  prove every other in earlier { covers(other.ledge, other.ledge[0].start) }
 
   if ledge.size > 0 { prove covers(ledge, ledge[0].start) }
 }
@@ -116,32 +116,36 @@ proof fn report_begins_with(report: Ledge, spans: [Span], layer: Int, max_ledge:
   prove spots_through(spans, spans.size, layer).has(Spot { layer, at: spans[0].start })
 }
 
-proof fn reports_are_right(reports: [Ledge], ledges: [List<Span>], scene: Scene) {
-  require reports.size == ledges.size,
+proof fn reports_are_right(reports: [Ledge], overreaches: [Overreach], scene: Scene) {
+  require reports.size == overreaches.size,
     share_props(reports),
-    lists_ledges(ledges, scene, scene.above.shapes.size)
-  require every ledge in ledges { is_tidy(ledge) and ledge.size > 0 }
-  require every j in 0..ledges.size {
-    every i in 0..j { ledges[i][0].start < ledges[j][0].start }
+    lists_ledges(overreaches, scene, scene.above.shapes.size)
+  require every overreach in overreaches { is_tidy(overreach.ledge) and overreach.ledge.size > 0 }
+  require every j in 0..overreaches.size {
+    every i in 0..j {
+      overreaches[i].ledge[0].start < overreaches[j].ledge[0].start
+    }
   }
 
-  require every i in 0..ledges.size {
-    is_report_on(reports[i], ledges[i], scene.layer, scene.max_ledge)
+  require every i in 0..overreaches.size {
+    is_report_on(reports[i], overreaches[i].ledge, scene.layer, scene.max_ledge)
   }
 
   claim scene.is_reported_by(reports)
 
-  prove every i in 0..ledges.size { spot_of(reports[i].shape.first).at == ledges[i][0].start } by {
-    report_begins_with(reports[i], ledges[i], scene.layer, scene.max_ledge)
+  prove every i in 0..overreaches.size {
+    spot_of(reports[i].shape.first).at == overreaches[i].ledge[0].start
+  } by {
+    report_begins_with(reports[i], overreaches[i].ledge, scene.layer, scene.max_ledge)
   }
 
-  prove every i in 0..ledges.size {
+  prove every i in 0..overreaches.size {
     every region in 0..scene.above.shapes.size {
-      if is_ledge_of(ledges[i], scene, region) {
+      if is_ledge_of(overreaches[i].ledge, scene, region) {
         scene.is_measured(reports[i], region) and scene.is_advised(reports[i], region)
       }
     }
   } by {
-    report_is_right(reports[i], ledges[i], scene, region)
+    report_is_right(reports[i], overreaches[i].ledge, scene, region)
   }
 }

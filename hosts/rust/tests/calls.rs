@@ -64,7 +64,7 @@ fn pillars_under_the_knights_props_leave_him_no_ledge_and_no_unsupported_start()
     }
 
     // These are the sword's tip, and the middle of the arm.
-    assert_eq!(props, [vec![[74, 28, 40]], vec![[61, 27, 90], [65, 31, 90]]]);
+    assert_eq!(props, [vec![[74, 30, 40]], vec![[61, 27, 90], [65, 31, 90]]]);
 
     model
         .solids
