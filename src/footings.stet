@@ -1,9 +1,10 @@
 // Says what a layer's ledges are in terms of pixels, and what their reports have to say.
 
 import ./ledges { Ledge }
+import ./middles { is_as_central }
 import ./props { are_near, are_spaced, is_propped }
 import ./regions { Regions }
-import ./shapes { Cell, describes, spot_of }
+import ./shapes { Cell, Shape, describes, spot_of }
 import ./spans { Span, covers, row_stride }
 import ./spots { Spot, Spots }
 
@@ -38,23 +39,62 @@ pub spec fn Scene.is_measured(self, ledge: Ledge, region: Int) -> Bool {
 
 pub spec fn positions_of(cells: [Cell]) -> [Int] { cells.map(cell => spot_of(cell).at) }
 
-// Only one list of cells is in order, spaced and leaves none unpropped. The report has all of that
-// list, or else says that it's cut short, and has a part from the start.
+// Only one list of cells is in order, spaced and leaves none unpropped. The props are all of that
+// list, or else are said to be cut short, and are a part from the start.
+pub spec fn Scene.are_spread(self, props: [Int], is_cut_short: Bool, region: Int) -> Bool {
+  are_spaced(props, @max_ledge)
+    and (every at: Int {
+      if @is_in_ledge(at, region) and not is_propped(at, props, @max_ledge) {
+        is_cut_short and every prop in props { prop < at }
+      }
+    })
+    and if is_cut_short {
+      any at: Int {
+        @is_in_ledge(at, region) and not is_propped(at, props, @max_ledge)
+      }
+    }
+}
+
+pub spec fn Scene.is_middle(self, middle: Int, box: Shape, region: Int) -> Bool {
+  @is_in_ledge(middle, region) and every at: Int {
+    if @is_in_ledge(at, region) { is_as_central(middle, at, box) }
+  }
+}
+
+// A pillar under the prop gives the region footing within `max_ledge` of all of its ledge.
+pub spec fn Scene.is_held_by(self, prop: Int, region: Int) -> Bool {
+  opaque
+  every at: Int {
+    if @is_in_ledge(at, region) {
+      any to: Int {
+        @is_in_region(to, region) and are_near(to, prop, @overhang) and are_near(at, to, @max_ledge)
+      }
+    }
+  }
+}
+
+// The ledge needs just one prop, since its first cell reaches all of it. That prop is its middle if
+// a pillar there would hold it, and its first cell if not.
+pub spec fn Scene.is_lone_prop(self, prop: Int, shape: Shape, region: Int) -> Bool {
+  first = spot_of(shape.first).at
+  (every at: Int {
+    if @is_in_ledge(at, region) { are_near(at, first, @max_ledge) }
+  })
+    and any middle: Int {
+      @is_middle(middle, shape, region)
+        and prop == if @is_held_by(middle, region) { middle } else { first }
+    }
+}
+
 pub spec fn Scene.is_advised(self, ledge: Ledge, region: Int) -> Bool {
   opaque
   props = positions_of(ledge.props)
   (every prop in ledge.props { prop.layer == @layer and 0 <= prop.x < row_stride })
     and (every prop in props { @is_in_ledge(prop, region) })
-    and are_spaced(props, @max_ledge)
-    and (every at: Int {
-      if @is_in_ledge(at, region) and not is_propped(at, props, @max_ledge) {
-        ledge.is_cut_short and every prop in props { prop < at }
-      }
-    })
-    and if ledge.is_cut_short {
-      any at: Int {
-        @is_in_ledge(at, region) and not is_propped(at, props, @max_ledge)
-      }
+    and if props.size == 1 and not ledge.is_cut_short {
+      @is_lone_prop(props[0], ledge.shape, region)
+    } else {
+      @are_spread(props, ledge.is_cut_short, region)
     }
 }
 

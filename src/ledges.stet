@@ -5,7 +5,7 @@ part proofs/ledges
 import ./cuts { without }
 import ./distant { distant_from, is_near }
 import ./footings { Scene, positions_of, prop_count, share_props }
-import ./middles { middle_of }
+import ./middles { is_as_central, middle_of }
 import ./props { are_near, are_spaced, first_props, is_propped }
 import ./regions { Regions }
 import ./shapes { Cell, Shape, cell_at, combined, describes, span_shape, spot_of }
@@ -51,13 +51,19 @@ pub fn find_ledges(
   var reports = List<Ledge>(), room = max_props
   for done, overreach in overreaches {
     invariant reports.size == done and 0 <= room == max_props - prop_count(reports)
+    invariant every i in 0..done { is_right_for(reports[i], overreaches[i], scene) }
 
     var report = report_on(overreach.ledge, layer, max_ledge, room)
+    spec spread = report
     if report.props.size == 1 and not report.is_cut_short {
       middle = middle_of(overreach.ledge, report.shape)
       if is_held_by(overreach, middle, overhang, max_ledge) {
         report.props[0] = cell_at(middle, layer)
       }
+
+      proof lone_prop_is_right(report, spread, middle, overreach, scene)
+    } else {
+      proof spread_props_are_right(report, overreach, scene)
     }
 
     room -= report.props.size
@@ -86,6 +92,9 @@ fn find_overreaches(
     is_solid_layer(overreach.beyond_footing)
       and is_solid_layer(overreach.ledge)
       and overreach.ledge.size > 0
+      and every at: Int {
+        if covers(overreach.ledge, at) { covers(overreach.beyond_footing, at) }
+      }
   }
 
   claim lists_ledges(result, scene, above.shapes.size)
@@ -106,6 +115,7 @@ fn find_overreaches(
 
     ledge = distant_from(spans, footings[region], max_ledge)
     proof ledge_is_distant(ledge, spans, footings[region], scene, region)
+    prove is_overreach_of(Overreach { beyond_footing: spans, ledge }, scene, region)
     proof listing_a_ledge(overreaches, ledge, scene, region)
     if not ledge.is_empty() { overreaches.push(Overreach { beyond_footing: spans, ledge }) }
   }
@@ -176,17 +186,42 @@ fn report_on(ledge: [Span], layer: Int, max_ledge: u32, room: Size) -> Ledge {
 fn is_held_by(overreach: Overreach, prop: Int, overhang: u32, max_ledge: u32) -> Bool {
   proved require is_solid_layer(overreach.beyond_footing),
     is_solid_layer(overreach.ledge),
-    covers(overreach.ledge, prop)
+    covers(overreach.ledge, prop),
+    covers(overreach.beyond_footing, prop)
+  claim result == is_in_reach_of(overreach, prop, overhang, max_ledge)
 
   Overreach { beyond_footing, ledge } = overreach
 
   // The prop's own pixel usually reaches all of the ledge.
   pillar = [Span { start: prop, end: prop + 1 }]
   left = distant_from(ledge, pillar, max_ledge)
+  prove every at: Int {
+    covers(left, at) == (covers(ledge, at) and not are_near(at, prop, max_ledge))
+  } by {
+    near_one_pixel(at, pillar, prop, max_ledge)
+  }
+
+  prove covers(beyond_footing, prop) and are_near(prop, prop, overhang)
   if left.is_empty() { return true }
 
   new_footing = without(beyond_footing, distant_from(beyond_footing, pillar, overhang))
-  distant_from(left, new_footing, max_ledge).is_empty()
+  prove every at: Int {
+    covers(new_footing, at) == (covers(beyond_footing, at) and are_near(at, prop, overhang))
+  } by {
+    near_one_pixel(at, pillar, prop, overhang)
+  }
+
+  still_left = distant_from(left, new_footing, max_ledge)
+  prove every at: Int {
+    covers(still_left, at)
+      == (covers(left, at)
+        and not any to: Int { covers(new_footing, to) and are_near(at, to, max_ledge) })
+  } by {
+    near_by_pixels(at, new_footing, max_ledge)
+  }
+
+  prove if still_left.size > 0 { covers(still_left, still_left[0].start) }
+  still_left.is_empty()
 }
 
 fn shape_of(spans: [Span], layer: Int) -> Shape {

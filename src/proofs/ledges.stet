@@ -20,15 +20,27 @@ spec fn is_ledge_of(spans: [Span], scene: Scene, region: Int) -> Bool {
   every at: Int { covers(spans, at) == scene.is_in_ledge(at, region) }
 }
 
+spec fn is_overreach_of(overreach: Overreach, scene: Scene, region: Int) -> Bool {
+  is_ledge_of(overreach.ledge, scene, region)
+    and is_beyond_footing(overreach.beyond_footing, scene, region)
+}
+
+spec fn is_beyond_footing(spans: [Span], scene: Scene, region: Int) -> Bool {
+  opaque
+  every at: Int {
+    covers(spans, at) == (scene.is_in_region(at, region) and not scene.is_in_footing(at, region))
+  }
+}
+
 // These are the ledges of the first `count` regions.
 spec fn lists_ledges(overreaches: [Overreach], scene: Scene, count: Int) -> Bool {
   (every overreach in overreaches {
-    any region in 0..count { is_ledge_of(overreach.ledge, scene, region) }
+    any region in 0..count { is_overreach_of(overreach, scene, region) }
   })
     and every region in 0..count {
       every at: Int {
         if scene.is_in_ledge(at, region) {
-          any overreach in overreaches { is_ledge_of(overreach.ledge, scene, region) }
+          any overreach in overreaches { is_overreach_of(overreach, scene, region) }
         }
       }
     }
@@ -50,6 +62,35 @@ spec fn is_report_on(report: Ledge, spans: [Span], layer: Int, max_ledge: Int) -
     and if report.is_cut_short {
       any at: Int { covers(spans, at) and not is_propped(at, props, max_ledge) }
     }
+}
+
+spec fn is_in_reach_of(overreach: Overreach, prop: Int, overhang: Int, max_ledge: Int) -> Bool {
+  opaque
+  every at: Int {
+    if covers(overreach.ledge, at) {
+      any to: Int {
+        covers(overreach.beyond_footing, to)
+          and are_near(to, prop, overhang)
+          and are_near(at, to, max_ledge)
+      }
+    }
+  }
+}
+
+spec fn is_right_for(report: Ledge, overreach: Overreach, scene: Scene) -> Bool {
+  opaque
+  overreach.ledge.size > 0
+    and spot_of(report.shape.first).at == overreach.ledge[0].start
+    and every region: Int {
+      if is_overreach_of(overreach, scene, region) {
+        scene.is_measured(report, region) and scene.is_advised(report, region)
+      }
+    }
+}
+
+proof fn near_one_pixel(at: Int, sources: [Span], pixel: Int, radius: Int) {
+  require sources.size == 1, sources[0].start == pixel, sources[0].end == pixel + 1
+  claim is_near(at, sources, radius) == are_near(at, pixel, radius)
 }
 
 proof fn near_by_pixels(at: Int, sources: [Span], radius: Int) {
@@ -103,12 +144,6 @@ proof fn listing_a_ledge(earlier: [Overreach], ledge: [Span], scene: Scene, regi
   if ledge.size > 0 { prove covers(ledge, ledge[0].start) }
 }
 
-proof fn report_is_right(report: Ledge, spans: [Span], scene: Scene, region: Int) {
-  require is_report_on(report, spans, scene.layer, scene.max_ledge),
-    is_ledge_of(spans, scene, region)
-  claim scene.is_measured(report, region) and scene.is_advised(report, region)
-}
-
 proof fn report_begins_with(report: Ledge, spans: [Span], layer: Int, max_ledge: Int) {
   require is_report_on(report, spans, layer, max_ledge), is_tidy(spans), spans.size > 0
   claim spot_of(report.shape.first).at == spans[0].start
@@ -116,36 +151,83 @@ proof fn report_begins_with(report: Ledge, spans: [Span], layer: Int, max_ledge:
   prove spots_through(spans, spans.size, layer).has(Spot { layer, at: spans[0].start })
 }
 
+proof fn spread_props_are_right(report: Ledge, overreach: Overreach, scene: Scene) {
+  require is_report_on(report, overreach.ledge, scene.layer, scene.max_ledge),
+    is_tidy(overreach.ledge),
+    overreach.ledge.size > 0
+  require report.props.size != 1 or report.is_cut_short
+  claim is_right_for(report, overreach, scene)
+
+  report_begins_with(report, overreach.ledge, scene.layer, scene.max_ledge)
+}
+
+// The old footing reaches none of the ledge, so only the pixels beyond it can help.
+proof fn held_by_new_footing(overreach: Overreach, prop: Int, scene: Scene, region: Int) {
+  require is_overreach_of(overreach, scene, region)
+  claim scene.is_held_by(prop, region)
+    == is_in_reach_of(overreach, prop, scene.overhang, scene.max_ledge)
+}
+
+proof fn first_cell_reaches_all(report: Ledge, spans: [Span], layer: Int, max_ledge: Int) {
+  require is_report_on(report, spans, layer, max_ledge), is_tidy(spans), spans.size > 0
+  require report.props.size == 1, not report.is_cut_short
+  claim spot_of(report.props[0]).at == spans[0].start
+  claim every at: Int {
+    if covers(spans, at) { are_near(at, spans[0].start, max_ledge) }
+  }
+
+  prove covers(spans, spans[0].start)
+}
+
+proof fn lone_prop_is_right(
+  report: Ledge,
+  spread: Ledge,
+  middle: Int,
+  overreach: Overreach,
+  scene: Scene,
+) {
+  spec spans = overreach.ledge
+
+  require is_report_on(spread, spans, scene.layer, scene.max_ledge), is_tidy(spans), spans.size > 0
+  require spread.props.size == 1, not spread.is_cut_short
+  require report.props.size == 1, not report.is_cut_short, report.shape == spread.shape
+  require covers(spans, middle),
+    every at: Int {
+      if covers(spans, at) { is_as_central(middle, at, report.shape) }
+    }
+
+  require report.props[0]
+    == if is_in_reach_of(overreach, middle, scene.overhang, scene.max_ledge) {
+      cell_at(middle, scene.layer)
+    } else {
+      spread.props[0]
+    }
+
+  claim is_right_for(report, overreach, scene)
+
+  report_begins_with(spread, spans, scene.layer, scene.max_ledge)
+  first_cell_reaches_all(spread, spans, scene.layer, scene.max_ledge)
+  prove every region: Int {
+    if is_overreach_of(overreach, scene, region) {
+      scene.is_measured(report, region) and scene.is_advised(report, region)
+    }
+  } by {
+    held_by_new_footing(overreach, middle, scene, region)
+    prove scene.is_middle(middle, report.shape, region)
+  }
+}
+
 proof fn reports_are_right(reports: [Ledge], overreaches: [Overreach], scene: Scene) {
   require reports.size == overreaches.size,
     share_props(reports),
     lists_ledges(overreaches, scene, scene.above.shapes.size)
-  require every overreach in overreaches { is_tidy(overreach.ledge) and overreach.ledge.size > 0 }
+  require every overreach in overreaches { overreach.ledge.size > 0 }
   require every j in 0..overreaches.size {
     every i in 0..j {
       overreaches[i].ledge[0].start < overreaches[j].ledge[0].start
     }
   }
 
-  require every i in 0..overreaches.size {
-    is_report_on(reports[i], overreaches[i].ledge, scene.layer, scene.max_ledge)
-  }
-
+  require every i in 0..overreaches.size { is_right_for(reports[i], overreaches[i], scene) }
   claim scene.is_reported_by(reports)
-
-  prove every i in 0..overreaches.size {
-    spot_of(reports[i].shape.first).at == overreaches[i].ledge[0].start
-  } by {
-    report_begins_with(reports[i], overreaches[i].ledge, scene.layer, scene.max_ledge)
-  }
-
-  prove every i in 0..overreaches.size {
-    every region in 0..scene.above.shapes.size {
-      if is_ledge_of(overreaches[i].ledge, scene, region) {
-        scene.is_measured(reports[i], region) and scene.is_advised(reports[i], region)
-      }
-    }
-  } by {
-    report_is_right(reports[i], overreaches[i].ledge, scene, region)
-  }
 }
