@@ -63,6 +63,22 @@ pub proof fn pillars_leave_no_fault(before: Scene, ledges: [Ledge], after: Scene
   }
 }
 
+// A lone prop is kept from its ledge's middle only if a pillar there would really leave a ledge.
+pub proof fn held_means_no_ledge_is_left(before: Scene, prop: Int, after: Scene, region: Int) {
+  require after == Scene { ..before, below: after.below }
+  require every at: Int {
+    covers(after.below, at) == (covers(before.below, at) or at == prop)
+  }
+
+  claim before.is_held_by(prop, region) == every at: Int { not after.is_in_ledge(at, region) }
+
+  prove every to: Int {
+    after.is_in_footing(to, region)
+      == (before.is_in_footing(to, region)
+        or (before.is_in_region(to, region) and are_near(to, prop, before.overhang)))
+  }
+}
+
 spec fn is_held(at: Int, scene: Scene, region: Int) -> Bool {
   any to: Int {
     scene.is_in_footing(to, region) and are_near(at, to, scene.max_ledge)
