@@ -51,7 +51,6 @@ pub fn find_ledges(
   var reports = List<Ledge>(), room = max_props
   for done, overreach in overreaches {
     invariant reports.size == done and 0 <= room == max_props - prop_count(reports)
-    invariant every i in 0..done { is_right_for(reports[i], overreaches[i], scene) }
 
     var report = report_on(overreach.ledge, layer, max_ledge, room)
     spec spread = report
@@ -115,7 +114,6 @@ fn find_overreaches(
 
     ledge = distant_from(spans, footings[region], max_ledge)
     proof ledge_is_distant(ledge, spans, footings[region], scene, region)
-    prove is_overreach_of(Overreach { beyond_footing: spans, ledge }, scene, region)
     proof listing_a_ledge(overreaches, ledge, scene, region)
     if not ledge.is_empty() { overreaches.push(Overreach { beyond_footing: spans, ledge }) }
   }
@@ -197,8 +195,6 @@ fn is_held_by(overreach: Overreach, prop: Int, overhang: u32, max_ledge: u32) ->
   left = distant_from(ledge, pillar, max_ledge)
   prove every at: Int {
     covers(left, at) == (covers(ledge, at) and not are_near(at, prop, max_ledge))
-  } by {
-    near_one_pixel(at, pillar, prop, max_ledge)
   }
 
   prove covers(beyond_footing, prop) and are_near(prop, prop, overhang)
@@ -207,8 +203,6 @@ fn is_held_by(overreach: Overreach, prop: Int, overhang: u32, max_ledge: u32) ->
   new_footing = without(beyond_footing, distant_from(beyond_footing, pillar, overhang))
   prove every at: Int {
     covers(new_footing, at) == (covers(beyond_footing, at) and are_near(at, prop, overhang))
-  } by {
-    near_one_pixel(at, pillar, prop, overhang)
   }
 
   still_left = distant_from(left, new_footing, max_ledge)

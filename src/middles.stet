@@ -28,6 +28,8 @@ pub fn middle_of(spans: [Span], box: Shape) -> Int {
   var middle = spans[0].start
   for done, span in spans {
     invariant covers(spans, middle) and every i in done..spans.size { middle <= spans[i].start }
+
+    // No pixel so far is more central. One that's still to come is later, and so loses a tie.
     invariant every i in 0..done {
       every at in spans[i].start..spans[i].end { is_as_central(middle, at, box) }
     }

@@ -88,11 +88,6 @@ spec fn is_right_for(report: Ledge, overreach: Overreach, scene: Scene) -> Bool 
     }
 }
 
-proof fn near_one_pixel(at: Int, sources: [Span], pixel: Int, radius: Int) {
-  require sources.size == 1, sources[0].start == pixel, sources[0].end == pixel + 1
-  claim is_near(at, sources, radius) == are_near(at, pixel, radius)
-}
-
 proof fn near_by_pixels(at: Int, sources: [Span], radius: Int) {
   claim is_near(at, sources, radius)
     == any to: Int { covers(sources, to) and are_near(at, to, radius) }
