@@ -69,3 +69,58 @@ README.md or NOTES.md names each of these. Each was tried, and could hurt a user
    none, though it's marked as cut short.
 9. **The largest layer can take gigabytes.** A slab of a million pixels each way, on 10,000 posts at
    `overhang` 2 and `max_ledge` 4,000, took 33 s and 3.9 GB here.
+
+## 2027-01-09, of ecf5a8a
+This one looked where the review above didn't. The code is the same, so that review's two bugs and nine
+gaps are still open. Ranges include both ends. Unless they're given, `overhang` is 2, `max_load` is
+2,000 and `max_ledge` is 40.
+
+### What was tried
+All of it went through the released crate, from Rust callers that aren't committed.
+- 40,000 random prints of up to 122 layers, changing one thing at a time. A print with no neck got
+  none at a larger `max_load`. A second print far away changed none of its events. At `overhang` 0,
+  magnifying it only magnified its necks, and mirroring it never changed whether it passed. No neck was
+  reported twice.
+- 100,000 single limbs, against NOTES.md's rules for which joint is reported, ties and reporting again.
+  All matched.
+- 600 branching figures of some 200 layers, on a raft and supports, against a maximum flow at
+  `overhang` 0. None of 3,554 reported necks claimed more overload than there was. Five finished
+  figures passed at a `max_load` that they can't bear, the worst by a factor of two. None of those
+  would break across a layer, so they're gap 1 above.
+- The binding: README.md's example, 60,000 inspectors finished or dropped, 20,000 open at once, a
+  million refused layers, a new thread for each layer, small stacks, and small layers after a huge one.
+  Nothing leaked, and too small a stack gave an error.
+- 12K layers of rings, combs, crossed bars, diagonal stripes, random dither, and 59 million runs of one
+  pixel in column order. The slowest layer was a dither, at 13 s. The rest took 6 s or less.
+
+### Bugs
+No new bug was found.
+
+### Known gaps, for the owner to decide
+Each was tried, and could hurt a user. README.md or NOTES.md gives the rule behind the first five, and
+neither mentions the costs in the last two.
+1. **Adding the advised supports can hide a neck in the model.** The demo's knight at scale 20 and
+   `max_load` 40,000 has his ankles reported. Add a pillar of one pixel up to each prop, and the only
+   neck is the four pillars under his sword. The ankles and all the pillars still carry 478 million
+   cells, against a limit of 406 million. README.md's advice to inspect again speaks only of necks along
+   one limb, and these are on different limbs.
+2. **A piece that touches nothing can pass with no event.** Layers 0-19 are rows 0-19 of columns 0-19.
+   Layers 5-16 also have rows 0-11 of columns 21-32. That cube of 1,728 cells has air on every side, but
+   starts within the overhang. One column further off, it's an unsupported start and a loose piece.
+3. **A ledge is measured across air, so a long blade beside its own body isn't one.** Layer 0 is rows
+   0-19 of columns 0-999. Layer 1 is that, a blade in rows 50-59 of the same columns, and a tie in rows
+   20-49 of columns 0-9. The blade hangs 990 pixels from its tie, and there's no event. With the blade 11
+   rows further off, it's a ledge of 9,990 cells that needs 25 props.
+4. **A drain of one pixel is enough for any hollow.** A cube of 120 cells a side, with a hollow of a
+   million cells and a hole one pixel wide through its floor of 10 layers, gives no event at all.
+5. **One weight can give a thousand necks.** A wall leaves a thin post behind in each of 1,000 layers,
+   and then joins a pillar and takes a slab that's too heavy. That layer has 1,001 necks, each with
+   nearly the same box and load.
+6. **A layer takes about 900 bytes for each region, so a fine pattern can end the slicer.** Three layers
+   of a one-pixel checkerboard, 3,000 each way, took 4 GB. At 12K, the first layer took 13 GB, and the
+   process was killed during the second, on a machine with 23 GB. A random 12K dither took 4 to 6 GB.
+7. **Many islands are slow to join a piece that has forked in many layers.** A wall leaves a post behind
+   in each of 2,000 layers. Then 588,672 islands of one pixel start, and a 12K lid joins them to the
+   wall. With ledges off and `max_load` too large to matter, the lid took 14 s, against under half a
+   second if the wall has no posts. Four times the islands took 55 s. It isn't called a bug, since no
+   likely model was found that has both.
