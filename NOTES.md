@@ -1,13 +1,5 @@
 # Notes
 
-## Open questions
-1. Where should a lone prop go if its ledge's middle can't hold it up? The ticket says the middle, but
-   that can break rule 8. Take an island that's an L of 5 pixels each way, with its corner as its
-   first cell, at `overhang` 0 and `max_ledge` 4. The corner reaches all of it, so it needs one prop.
-   Its middle is halfway along one arm, 4.5 from the other's tip, so a pillar there leaves a ledge.
-   Rule 8 wins, and such a prop stays at the first cell. It could go to the most central cell that
-   does hold instead, which would take a search.
-
 ## Rules that always hold
 1. Every new piece with no support within the allowed overhang is reported at its first layer, and
    no supported piece is.
