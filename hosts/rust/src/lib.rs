@@ -117,3 +117,16 @@ impl Model {
         self.cuts.push(post(at(30, 30, 125), 2, 7)); // drain
     }
 }
+
+/// A layer in which each solid pixel is a region of its own, and so is each empty one.
+pub fn checkerboard(columns: u32, rows: u32) -> Vec<Run> {
+    (0..rows).flat_map(|y| (y % 2..columns).step_by(2).map(move |x| Run { y, start: x, end: x + 1 })).collect()
+}
+
+/// The most memory that this process has had at once.
+#[cfg(target_os = "linux")]
+pub fn peak_kilobytes() -> u64 {
+    let status = std::fs::read_to_string("/proc/self/status").unwrap();
+    let line = status.lines().find(|line| line.starts_with("VmHWM:")).unwrap();
+    line.split_whitespace().nth(1).unwrap().parse().unwrap()
+}

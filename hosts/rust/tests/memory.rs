@@ -1,12 +1,7 @@
 //! Peak memory is the whole process's, so this test has a file to itself.
 #![cfg(target_os = "linux")]
+use slicer::peak_kilobytes;
 use stet_resin::{Inspector, Run, Settings};
-
-fn peak_kilobytes() -> u64 {
-    let status = std::fs::read_to_string("/proc/self/status").unwrap();
-    let line = status.lines().find(|line| line.starts_with("VmHWM:")).unwrap();
-    line.split_whitespace().nth(1).unwrap().parse().unwrap()
-}
 
 #[test]
 fn a_tall_print_takes_no_more_memory_than_a_short_one() {
