@@ -223,14 +223,15 @@ export fn Inspector.push_layer(edit self, runs: [Run]) -> List<Event> {
     none => []
   }
 
-  pieces = @pieces.advance(solid.shapes, held.joints.keys())
-  necks = @necks.advance(solid.shapes, held.joints, @layer, @settings.max_load)
-  hollows = @hollows.advance(solid.spans, @layer)
+  // The layer below is let go first, since what follows takes the most memory.
+  @solid = solid
+  pieces = @pieces.advance(@solid.shapes, held.joints.keys())
+  necks = @necks.advance(@solid.shapes, held.joints, @layer, @settings.max_load)
+  hollows = @hollows.advance(@solid.spans, @layer)
 
-  var events = solid_events(solid.shapes, held.is_held, ledges, pieces, necks)
+  var events = solid_events(@solid.shapes, held.is_held, ledges, pieces, necks)
   add_hollow_events(edit events, hollows)
 
-  @solid = solid
   @layer += 1
   events
 }

@@ -13,6 +13,7 @@
 // has no place for the other pairs.
 
 import graph { UnionFind }
+import ./joints { Joint }
 import ./regions { Link }
 import ./shapes { Shape, combined }
 
@@ -26,7 +27,7 @@ pub data Neck {
 }
 
 // A piece that's floating hangs on no joint at all.
-data Cut { joint: Shape?, load: Int }
+data Cut { joint: Joint?, load: Int }
 
 data Limb {
   // The highest layer that the limb's cuts are under. They go down to just above its parent's.
@@ -58,7 +59,7 @@ pub fn Necks.advance(
   // zipped as such, and a joint on an island gives way to the island's floating cut.
   for link, joint in joints {
     parent = @first_leaf + link.below
-    @limbs.push(Limb { top: layer, parent, weakest: Cut { joint, load: 0 } })
+    @limbs.push(Limb { top: layer, parent, weakest: Cut { joint: Joint(joint), load: 0 } })
   }
 
   @prune(joints.size, max_load)
@@ -80,7 +81,7 @@ pub fn Necks.advance(
         // The seat has the region's cut already, and pruning makes one limb of the two.
         Limb { top: layer, parent: fused.find(leaf), weakest: none }
       } else {
-        joint = if layer == 0 { some(regions[region]) } else { none }
+        joint = if layer == 0 { some(Joint(regions[region])) } else { none }
         Limb { top: layer, parent: none, weakest: Cut { joint, load: 0 } }
       }
     )
@@ -142,7 +143,7 @@ fn step_down(
 fn side_by_side(left: Cut?, right: Cut?) -> Cut? {
   (a, b) = (try left, try right)
   joint = if a.joint is some(one) and b.joint is some(other) {
-    some(combined(one, other))
+    some(Joint(combined(one.shape(), other.shape())))
   } else {
     a.joint else b.joint
   }
@@ -199,12 +200,12 @@ fn weaker(lower: Cut?, upper: Cut?, max_load: u64) -> Cut? {
 
 // How many more cells the cut can carry.
 fn spare_load(cut: Cut, max_load: u64) -> i128 {
-  area = cut.joint?.volume else 0
+  area = cut.joint?.area else 0
   i128(max_load) * area - cut.load
 }
 
 // A floating piece has no neck to blame, and was reported when it started.
 fn overloaded_neck(cut: Cut, max_load: u64) -> Neck? {
   joint = try cut.joint
-  if spare_load(cut, max_load) < 0 { Neck { joint, load: cut.load } } else { none }
+  if spare_load(cut, max_load) < 0 { Neck { joint: joint.shape(), load: cut.load } } else { none }
 }
