@@ -210,6 +210,22 @@ test "a trunk is still watched after its last branch has been reported" {
     == ["2: neck of 1 at 0,0,1 carries 4", "4: neck of 5 at 0,0,0 carries 17"]
 }
 
+test "a pillar that's been reported doesn't hide the ankle that it comes to help" {
+  figure = ["######.#", "######.#", "..##...#", "######.####", "######.####", "######.####"]
+  expect necks_in(figure + ["###########"], 12)
+    == ["5: neck of 1 at 7,0,0 carries 15", "6: neck of 3 at 7,0,0 carries 46"]
+}
+
+test "a reported joint is reported again only with more than its own area of others" {
+  leg = "######.##"
+  figure = [leg, "..##...##", leg, leg, leg, leg, "#########", "#########"]
+  expect necks_in(figure, 12) == ["5: neck of 2 at 2,0,1 carries 26"]
+
+  wider: List<Text> = figure.map(picture => "{picture}#")
+  expect necks_in(wider.map(picture => picture[..]), 12)
+    == ["5: neck of 2 at 2,0,1 carries 26", "7: neck of 5 at 7,0,0 carries 64"]
+}
+
 test "of two joints that give way together on one limb, the lower is reported" {
   expect necks_in(["##", "#", "##"], 2) == ["2: neck of 2 at 0,0,0 carries 5"]
 }

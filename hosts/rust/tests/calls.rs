@@ -74,6 +74,30 @@ fn pillars_under_the_knights_props_leave_him_no_ledge_and_no_unsupported_start()
 }
 
 #[test]
+fn pillars_under_a_large_knights_props_dont_hide_his_ankles() {
+    let settings = Settings { overhang: 2, max_load: 40_000, max_ledge: Some(40) };
+    let mut model = Model::default();
+    model.add_knight([0, 0], 20);
+    let mut pillars = Vec::new();
+    for event in inspect(&model, &settings) {
+        let Event::Ledge(ledge) = event else { continue };
+        pillars.extend(ledge.props.iter().map(|at| Form::Block { corner: [at.x, at.y, 0], size: [1, 1, at.layer] }));
+    }
+    assert_eq!(pillars.len(), 93);
+    model.solids.extend(pillars);
+
+    let mut inspector = Inspector::new(&settings).unwrap();
+    let mut necks = Vec::new();
+    for layer in 0..model.layer_count() {
+        for event in inspector.push_layer(&model.slice(layer)).unwrap() {
+            let Event::OverloadedNeck(neck) = event else { continue };
+            necks.push((layer, neck.load, neck.joint.volume));
+        }
+    }
+    assert_eq!(necks, [(831, 164_000, 4), (2087, 405_802_841, 10_143)]);
+}
+
+#[test]
 fn a_layer_with_a_bad_run_is_refused_and_changes_nothing() {
     let good = Run { y: 0, start: 0, end: 1 };
     let mut inspector = Inspector::new(&SETTINGS).unwrap();
