@@ -69,10 +69,13 @@
   search of old layers.
 - Of the joints along one limb, the one with the least load to spare is reported (the lowest, if
   there's a tie).
-- Once a neck is reported, all of its limb so far counts as unbreakable, and so may a joint that
-  comes to share a load with it. So a pillar that's far too long is reported again each time it grows
-  by more than `max_load` layers. And of two thin spots on one limb, the second may not show until the
-  first is thickened.
+- Once a neck is reported, all of its limb so far counts as unbreakable, but for the next rule. So a
+  pillar that's far too long is reported again each time it grows by more than `max_load` layers. And
+  of two thin spots on one limb, the second may not show until the first is thickened.
+- Where limbs come to share a load, each one's weakest joint is taken, reported or not. They're
+  reported as one neck once they're overloaded together, if more than half of their area is in limbs
+  that have had no neck reported. So a thin support that joins a reported figure adds no report. A
+  joint keeps its own limb's standing through later joins, until a neck is reported in the joined limb.
 - A joint that shares a load with a limb that forks may be in several necks, one for each stretch of
   that limb.
 

@@ -12,6 +12,7 @@ import ./src/islands {
   an_island_is_an_unsupported_region, is_island, unsupported_regions_are_islands,
 }
 import ./src/ledges { find_ledges }
+import ./src/loads
 import ./src/necks { Necks }
 import ./src/regions { Regions, is_region, solid_regions }
 import ./src/shapes { describes, spot_of }
@@ -25,7 +26,7 @@ pub type Cell = shapes.Cell
 pub type Shape = shapes.Shape
 pub type Join = bodies.Join
 pub type Ledge = ledges.Ledge
-pub type Neck = necks.Neck
+pub type Neck = loads.Neck
 
 // What the printer and the resin can manage.
 pub data Settings {
@@ -223,10 +224,11 @@ export fn Inspector.push_layer(edit self, runs: [Run]) -> List<Event> {
     none => []
   }
 
-  // The layer below is let go first, since what follows takes the most memory.
+  // A fine pattern takes the most memory here, so the layer below and the joints are let go early.
   @solid = solid
   pieces = @pieces.advance(@solid.shapes, held.joints.keys())
   necks = @necks.advance(@solid.shapes, held.joints, @layer, @settings.max_load)
+  _ = take held.joints
   hollows = @hollows.advance(@solid.spans, @layer)
 
   var events = solid_events(@solid.shapes, held.is_held, ledges, pieces, necks)

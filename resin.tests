@@ -221,9 +221,25 @@ test "a reported joint is reported again only with more than its own area of oth
   figure = [leg, "..##...##", leg, leg, leg, leg, "#########", "#########"]
   expect necks_in(figure, 12) == ["5: neck of 2 at 2,0,1 carries 26"]
 
-  wider: List<Text> = figure.map(picture => "{picture}#")
-  expect necks_in(wider.map(picture => picture[..]), 12)
+  wide = "######.###"
+  expect necks_in([wide, "..##...###", wide, wide, wide, wide, "##########", "##########"], 12)
     == ["5: neck of 2 at 2,0,1 carries 26", "7: neck of 5 at 7,0,0 carries 64"]
+}
+
+test "a thin support adds no report to a figure that has one" {
+  leg = "######.#"
+  figure = [leg, "..##...#", leg, leg, leg, leg, "########", "########"]
+  expect necks_in(figure, 12) == ["5: neck of 2 at 2,0,1 carries 26"]
+}
+
+test "a shared load is still watched after the last branch above it has been reported" {
+  legs = ["#......####", "######.####", "######.####", "###########"]
+  arms = ["#.........#", "########..#", "########..#", "########"]
+  expect necks_in(legs[..] + arms, 12) == [
+    "2: neck of 1 at 0,0,0 carries 13",
+    "6: neck of 1 at 0,0,4 carries 17",
+    "7: neck of 5 at 0,0,0 carries 64",
+  ]
 }
 
 test "of two joints that give way together on one limb, the lower is reported" {
