@@ -184,6 +184,42 @@ test "an island has no neck, but loads the limb that it joins" {
     == ["4: neck of 1 at 0,0,1 carries 14"]
 }
 
+test "a lantern's chain is a neck, once it joins the piece on the plate" {
+  lantern = ["##########", "##########.######", "##########.######", "##########.#", "############"]
+  for max_load in [u64(8), 12] {
+    expect inspect(lantern, max_load: max_load) == [
+      "1: island of 6 at 11,0,1",
+      "4: piece of 13 at 11,0,1 joins 0,0,0",
+      "4: neck of 1 at 11,0,4 carries 13",
+    ]
+  }
+
+  expect necks_in(lantern, 13) == []
+  expect inspect(lantern[..4], max_load: 8)
+    == ["1: island of 6 at 11,0,1", "end: loose piece of 13 at 11,0,1"]
+}
+
+// The pictures go on from column 20, and from layer 1.
+fn necks_beside_a_wall(pictures: [Str], max_load: u64) -> List<Text> {
+  wall = "#".repeat(20)
+  layers = [wall] + pictures.map(picture => wall + picture)
+  necks_in(layers.map(layer => layer[..]), max_load)
+}
+
+test "two chains share a lantern's load" {
+  lantern = [".########", ".########", ".#......#", "#########"]
+  expect necks_beside_a_wall(lantern, 8) == ["4: neck of 2 at 21,0,4 carries 18"]
+  expect necks_beside_a_wall(lantern, 9) == []
+}
+
+test "a layer reports one neck for each island that it joins to the plate" {
+  lanterns = [".#####.######", ".#####.######", ".#.....#"]
+  expect necks_beside_a_wall(lanterns[..] + ["########"], 10)
+    == ["4: neck of 1 at 21,0,4 carries 11", "4: neck of 1 at 27,0,4 carries 13"]
+  expect necks_beside_a_wall(lanterns[..] + [".#######", ".#######", "########"], 10)
+    == ["6: neck of 1 at 27,0,4 carries 13"]
+}
+
 test "a branch of an island may have a neck" {
   expect necks_in(["", "#####", "#...#", "#..####"], 4) == ["3: neck of 1 at 4,0,2 carries 5"]
 }

@@ -52,6 +52,14 @@ test "so may a neck's area, its load and the limit" {
     == [:overloaded_neck(Neck { joint: block(1, low, low), load: 5_000_000_001 })]
 }
 
+test "so may the load on a lantern's chain" {
+  wall = rows(0, 10, 0, 1)
+  chain = Cell { layer: 2, y: 11, x: 0 }
+  lantern = [(wall, 1), (wall + rows(11, 5000, 0, 1_000_000), 1), (wall + rows(10, 2, 0, 1), 1)]
+  expect events_of(lantern, 4_999_999_999).filter(event => event is :overloaded_neck(_))
+    == [:overloaded_neck(Neck { joint: block(1, chain, chain), load: 5_000_000_000 })]
+}
+
 // Where each column, row and layer of a small print starts in a large one, and where the last ends.
 data Stretch { xs: List<Int>, ys: List<Int>, layers: List<Int> }
 
