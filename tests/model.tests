@@ -1,7 +1,7 @@
 // A slow, plain inspector, which keeps every cell and floods them again for each question. It's
 // written from the rules, and shares nothing with the library but its public types.
 
-import resin { Cell, Event, Join, Ledge, Shape }
+import resin { Cell, Event, Join, Ledge, Neck, Shape }
 
 // The solid cells of a whole print, which lie in `0..side` both ways.
 pub data Print { side: Int, layers: Int, solid: Set<Cell> }
@@ -121,6 +121,29 @@ fn solid_events(print: Print, layer: Int, overhang: Int) -> List<Event> {
   }
 
   events
+}
+
+// The neck that each island hangs on, if this layer joins it to the plate and it has one.
+pub fn hanging_necks(print: Print, layer: Int, overhang: Int, max_load: Int) -> List<Neck> {
+  holds = holds_through(print, layer, overhang)
+  now = components(print.solid_through(layer), holds)
+  var necks = List<Neck>()
+  for island in components(print.solid_through(layer - 1), holds) {
+    if island[0].layer == 0 or group_with(now, island[0])[0].layer > 0 { continue }
+
+    var cuts = List<Neck>()
+    for level in 1..=layer {
+      for part in components(island.filter(cell => cell.layer < level), holds) {
+        joint = holds.filter(hold => hold.above.layer == level and part.has(hold.below))
+        cuts.push(Neck { joint: shape_of(joint.map(hold => hold.above)), load: part.size })
+      }
+    }
+
+    weakest = cuts.sorted_by(cut => (max_load * cut.joint.volume - cut.load, cut.joint.first))[0]
+    if weakest.load > max_load * weakest.joint.volume { necks.push(weakest) }
+  }
+
+  necks
 }
 
 fn group_with(groups: [List<Cell>], cell: Cell) -> List<Cell> {

@@ -2,8 +2,8 @@
 // These check the things that it promises, on the whole print, by trying every cut.
 
 import random
-import resin { Cell, Inspector, Neck, Run, Settings }
-import ./model { Hold, Print, components, holds_of, holds_through, shape_of }
+import resin { Cell, Event, Inspector, Neck, Run, Settings }
+import ./model { Hold, Print, components, hanging_necks, holds_of, holds_through, shape_of }
 import ./prints { random_print, untidy_runs }
 
 data Report { layer: Int, neck: Neck }
@@ -20,8 +20,8 @@ test "every neck is real, and no overloaded level is passed" (seed: u64) {
     var reports = List<Report>()
     for layer in 0..print.layers {
       holds = holds_through(print, layer, overhang)
-      for event in inspector.push_layer(untidy_runs(print, layer, edit rng)) {
-        :overloaded_neck(neck) = event else continue
+      events = inspector.push_layer(untidy_runs(print, layer, edit rng))
+      for neck in standing_necks(events, hanging_necks(print, layer, overhang, max_load)) {
         expect neck.load > max_load * neck.joint.volume
         expect is_real(neck, print, layer, holds)
         expect reports.all(earlier => earlier.neck != neck)
@@ -70,6 +70,36 @@ test "in a print with one fork, no overloaded part is passed, whatever layers it
   }
 }
 
+test "each island's weakest level cut is reported as it joins the plate, if it's overloaded" (
+  seed: u64,
+) {
+  var rng = random.new(seed)
+  for rows in 1..=2 {
+    // All is in midair but a wall, which the last layer joins to everything else.
+    var print = random_print(edit rng, columns: 16 / rows, rows, layers: 4 + rng.below(6))
+    print.solid.retain(cell => cell.layer > 0 and cell.x > 1)
+    for layer in 0..print.layers { print.solid.add(Cell { layer, y: 0, x: 0 }) }
+    for x in 0..print.side { print.solid.add(Cell { layer: print.layers - 1, y: 0, x }) }
+
+    overhang = rng.below(3)
+    for report in reports_of(print, overhang, max_load: rng.below(5)) {
+      expect is_real(report.neck, print, report.layer, holds_through(print, report.layer, overhang))
+    }
+  }
+}
+
+// Expects the layer's necks to end with the hanging ones, and returns the rest.
+fn standing_necks(events: [Event], hanging: [Neck]) -> List<Neck> {
+  var necks =
+    events.filter_map(event => if event is :overloaded_neck(neck) { some(neck) } else { none })
+
+  expect necks.last_items(hanging.size).sorted_by(neck => neck.joint.first)
+    == hanging.sorted_by(neck => neck.joint.first)
+  necks.truncate(necks.size - hanging.size)
+  necks
+}
+
+// Returns the necks that are under their loads, and checks the others against the model.
 fn reports_of(print: Print, overhang: Int, max_load: Int) -> List<Report> {
   var inspector = Inspector(Settings { overhang: u32(overhang), max_load: u64(max_load) })
   var reports = List<Report>()
@@ -77,8 +107,9 @@ fn reports_of(print: Print, overhang: Int, max_load: Int) -> List<Report> {
     runs = print.solid_in(layer)
       .map(cell => Run { y: u32(cell.y), start: u32(cell.x), end: u32(cell.x + 1) })
 
-    for event in inspector.push_layer(runs) {
-      if event is :overloaded_neck(neck) { reports.push(Report { layer, neck }) }
+    hanging = hanging_necks(print, layer, overhang, max_load)
+    for neck in standing_necks(inspector.push_layer(runs), hanging) {
+      reports.push(Report { layer, neck })
     }
   }
 
