@@ -5,9 +5,13 @@
    no supported piece is.
 2. A hollow connected to the outside is never called sealed.
 3. Every sealed hollow is reported once, and its volume is its exact count of cells.
-4. A neck that's reported really is overloaded, and a piece on the plate that would break across a
-   layer never passes without a neck being reported. If the print forks only once, the same goes for
-   a piece that would break anywhere between layers, level or not.
+4. A neck that's reported really is overloaded, and these never pass without a neck being reported:
+   - a part of a piece on the plate that's above a level cut, and too heavy for its joint in that cut,
+     even with what rests on a former island counted as joint;
+   - if the print forks only once, any part on the plate that's too heavy for the joint under it,
+     level or not;
+   - a part of an island that's below a level cut, and too heavy for its joint with the layer above,
+     once the island joins the plate. No other cut of a hanging weight is promised.
 5. Old layers aren't kept: a tall print takes no more memory than a short one.
 6. The answers depend on which pixels are solid, and not on how they were cut into runs.
 7. A cell is counted in a ledge exactly when it's too far from its region's footing.
@@ -65,8 +69,13 @@
 - A print with an overloaded neck may get no neck reported, if two sides join, each has a side branch
   that's still growing, and their weak spots aren't level. So a thin left ankle and a thin right knee
   can pass if a scabbard rises from one leg and a cloak from the other. In the same way, an island
-  that has forked can hide a neck in the side that it joins. Finding every such neck would take a
-  search of old layers.
+  that has forked can hide a neck in the side that it joins, even a level one. Finding every such neck
+  would take a search of old layers.
+- An island may be cut straight across under any layer, up to the one that joins it to a piece on the
+  plate. Each connected part below the cut hangs on its joint with the layer above, and the load is
+  that part's cells alone. The joining layer reports the overloaded joint with the least load to spare
+  (the earliest, if there's a tie), once for each island that it joins. Those necks come after the
+  layer's others. An island that never joins has none, and no other cut of a hanging weight is tried.
 - Of the joints along one limb, the one with the least load to spare is reported (the lowest, if
   there's a tie).
 - Once a neck is reported, all of its limb so far counts as unbreakable, but for the next rule. So a

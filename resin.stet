@@ -20,6 +20,7 @@ import ./src/spaces { outside }
 import ./src/spans { covers, is_solid_layer, row_stride, solid_spans }
 import ./src/spots { Spot, Spots }
 import ./src/support { find_support, is_supported }
+import ./src/weights { Weights }
 
 pub type Run = spans.Run
 pub type Cell = shapes.Cell
@@ -120,6 +121,7 @@ pub type Inspector {
   pieces: Bodies = Bodies(),
   hollows: Hollows = Hollows(),
   necks: Necks = Necks(),
+  weights: Weights = Weights(),
 }
   claim is_solid_layer(@solid.spans) and @hollows.print.layers.size == @layer
 
@@ -226,8 +228,10 @@ export fn Inspector.push_layer(edit self, runs: [Run]) -> List<Event> {
 
   // A fine pattern takes the most memory here, so the layer below and the joints are let go early.
   @solid = solid
+  @weights.hang(@pieces, held.joints, @settings.max_load)
   pieces = @pieces.advance(@solid.shapes, held.joints.keys())
-  necks = @necks.advance(@solid.shapes, held.joints, @layer, @settings.max_load)
+  var necks = @necks.advance(@solid.shapes, held.joints, @layer, @settings.max_load)
+  necks.append(@weights.follow(pieces, @settings.max_load))
   _ = take held.joints
   hollows = @hollows.advance(@solid.spans, @layer)
 

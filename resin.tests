@@ -178,7 +178,7 @@ test "a trunk carries all its branches, even those that have ended" {
     == ["5: neck of 1 at 2,0,1 carries 10"]
 }
 
-test "an island has no neck, but loads the limb that it joins" {
+test "an island stands on no neck, but loads the limb that it joins" {
   expect necks_in(["", "#", "####", "####"], 2) == []
   expect necks_in(["####", "#.....", "#.####", "#.####", "###"], 13)
     == ["4: neck of 1 at 0,0,1 carries 14"]
@@ -187,7 +187,7 @@ test "an island has no neck, but loads the limb that it joins" {
 test "a lantern's chain is a neck, once it joins the piece on the plate" {
   lantern = ["##########", "##########.######", "##########.######", "##########.#", "############"]
   for max_load in [u64(8), 12] {
-    expect inspect(lantern, max_load: max_load) == [
+    expect inspect(lantern, 0, max_load) == [
       "1: island of 6 at 11,0,1",
       "4: piece of 13 at 11,0,1 joins 0,0,0",
       "4: neck of 1 at 11,0,4 carries 13",
@@ -218,6 +218,11 @@ test "a layer reports one neck for each island that it joins to the plate" {
     == ["4: neck of 1 at 21,0,4 carries 11", "4: neck of 1 at 27,0,4 carries 13"]
   expect necks_beside_a_wall(lanterns[..] + [".#######", ".#######", "########"], 10)
     == ["6: neck of 1 at 27,0,4 carries 13"]
+}
+
+test "of two chains with as little to spare, the earlier is reported, after the wall" {
+  expect necks_beside_a_wall([".#####.#####", ".#.....#", ".#######", "########"], 5)
+    == ["4: neck of 20 at 0,0,0 carries 127", "4: neck of 1 at 21,0,3 carries 6"]
 }
 
 test "a branch of an island may have a neck" {

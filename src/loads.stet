@@ -8,7 +8,8 @@ pub data Neck {
   // The cells just above the joint, so its volume is the joint's area. It may be in several places
   // that share the load, such as two ankles.
   joint: Shape,
-  // How many cells nothing else holds, with the joint's own. Later layers may add more.
+  // How many cells nothing else holds, with the joint's own. Later layers may add more. If an
+  // island hangs under the joint, it's just the island's cells that are below it.
   load: Int,
 }
 
@@ -23,10 +24,10 @@ pub data Cut {
 fn Cut.area(self) -> Int { @joint?.area else 0 }
 
 // How many more cells the cut can carry.
-fn Cut.spare_load(self, max_load: u64) -> i128 { i128(max_load) * @area() - @load }
+pub fn Cut.spare_load(self, max_load: u64) -> i128 { i128(max_load) * @area() - @load }
 
-// A floating piece has no neck to blame, and was reported when it started.
-fn Cut.overloaded_neck(self, max_load: u64) -> Neck? {
+// A floating cut has no joint to blame, and its piece was reported when it started.
+pub fn Cut.overloaded_neck(self, max_load: u64) -> Neck? {
   joint = try @joint
   if @spare_load(max_load) < 0 { Neck { joint: joint.shape(), load: @load } } else { none }
 }
