@@ -1,6 +1,6 @@
 //! Compares the times that one print takes under different settings.
 use std::time::{Duration, Instant};
-use stet_resin::{Event, Inspector, Run, Settings};
+use stet_resin::{Cell, Event, Inspector, Run, Settings};
 
 fn inspect(layers: &[Vec<Run>], overhang: u32) -> Vec<Event> {
     let mut inspector = Inspector::new(&Settings { overhang, max_load: 2000, max_ledge: None }).unwrap();
@@ -58,5 +58,37 @@ fn no_print_is_slowed_by_more_overhang_than_it_needs() {
         let enough = (0..).map(|power| 1 << power).find(|overhang| !has_island(overhang)).unwrap();
         assert_no_slower_at_largest_overhang(&layers, enough);
         assert_eq!(inspect(&layers, enough), inspect(&layers, u32::MAX));
+    }
+}
+
+/// The pixels of a 12K layer that pass the test.
+fn layer_of(is_solid: impl Fn(u32, u32) -> bool) -> Vec<Run> {
+    let mut runs = Vec::<Run>::new();
+    for (y, x) in (0..5120).flat_map(|y| (0..11_520).map(move |x| (y, x))).filter(|&(y, x)| is_solid(x, y)) {
+        match runs.last_mut() {
+            Some(run) if (run.y, run.end) == (y, x) => run.end += 1,
+            _ => runs.push(Run { y, start: x, end: x + 1 }),
+        }
+    }
+    runs
+}
+
+#[test]
+fn a_grille_takes_less_than_5_seconds_at_any_overhang() {
+    let wall = layer_of(|x, _| x < 100);
+    let grille = layer_of(|x, y| x < 100 || x >= 3000 && (x % 40 < 10 || y % 40 < 10));
+    for overhang in [2, 100, 1000, 2900, 2901, u32::MAX] {
+        let mut inspector = Inspector::new(&Settings { overhang, max_load: u64::MAX, max_ledge: None }).unwrap();
+        assert_eq!(inspector.push_layer(&wall).unwrap(), []);
+
+        let start = Instant::now();
+        let events = inspector.push_layer(&grille).unwrap();
+        assert!(start.elapsed() < Duration::from_secs(5), "{:?} at {overhang}", start.elapsed());
+        if overhang > 2900 {
+            assert_eq!(events, []);
+        } else {
+            let [Event::UnsupportedStart(island)] = &events[..] else { panic!("{events:?}") };
+            assert_eq!((island.volume, &island.first), (19_084_800, &Cell { layer: 1, y: 0, x: 3000 }));
+        }
     }
 }
