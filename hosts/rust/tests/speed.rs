@@ -61,10 +61,10 @@ fn no_print_is_slowed_by_more_overhang_than_it_needs() {
     }
 }
 
-/// The pixels of a 12K layer that pass the test.
-fn layer_of(is_solid: impl Fn(u32, u32) -> bool) -> Vec<Run> {
+/// The pixels that pass the test, as runs that are as long as they can be.
+fn layer_of(columns: u32, rows: u32, is_solid: impl Fn(u32, u32) -> bool) -> Vec<Run> {
     let mut runs = Vec::<Run>::new();
-    for (y, x) in (0..5120).flat_map(|y| (0..11_520).map(move |x| (y, x))).filter(|&(y, x)| is_solid(x, y)) {
+    for (y, x) in (0..rows).flat_map(|y| (0..columns).map(move |x| (y, x))).filter(|&(y, x)| is_solid(x, y)) {
         match runs.last_mut() {
             Some(run) if (run.y, run.end) == (y, x) => run.end += 1,
             _ => runs.push(Run { y, start: x, end: x + 1 }),
@@ -75,8 +75,8 @@ fn layer_of(is_solid: impl Fn(u32, u32) -> bool) -> Vec<Run> {
 
 #[test]
 fn a_grille_takes_less_than_5_seconds_at_any_overhang() {
-    let wall = layer_of(|x, _| x < 100);
-    let grille = layer_of(|x, y| x < 100 || x >= 3000 && (x % 40 < 10 || y % 40 < 10));
+    let wall = layer_of(11_520, 5120, |x, _| x < 100);
+    let grille = layer_of(11_520, 5120, |x, y| x < 100 || x >= 3000 && (x % 40 < 10 || y % 40 < 10));
     for overhang in [2, 100, 1000, 2900, 2901, u32::MAX] {
         let mut inspector = Inspector::new(&Settings { overhang, max_load: u64::MAX, max_ledge: None }).unwrap();
         assert_eq!(inspector.push_layer(&wall).unwrap(), []);
@@ -89,6 +89,36 @@ fn a_grille_takes_less_than_5_seconds_at_any_overhang() {
         } else {
             let [Event::UnsupportedStart(island)] = &events[..] else { panic!("{events:?}") };
             assert_eq!((island.volume, &island.first), (19_084_800, &Cell { layer: 1, y: 0, x: 3000 }));
+        }
+    }
+}
+
+#[test]
+fn no_pattern_is_much_slower_for_being_far_from_its_support() {
+    type Pattern = fn(u32, u32) -> bool;
+    let supports: [Pattern; 6] = [
+        |x, _| x < 10,
+        |x, _| !(10..2990).contains(&x),
+        |x, y| (x + y).abs_diff(1000) < 3 || x.abs_diff(y + 2000) < 3,
+        |x, y| x.abs_diff(1500).pow(2) + y.abs_diff(1500).pow(2) > 1400 * 1400,
+        |x, y| y < 500 && x % 7 == 0 && y % 3 == 0,
+        |x, y| x % 2990 < 10 && y % 100 == 0 || y == 2999,
+    ];
+
+    // These are a grille, specks, fins and bars, in the middle of the layer.
+    let patterns: [Pattern; 4] =
+        [|x, y| x % 10 < 2 || y % 10 < 2, |x, y| x % 5 == 0 && y % 5 == 0, |x, _| x % 20 == 0, |_, y| y % 2 == 0];
+
+    for (i, support) in supports.into_iter().enumerate() {
+        for (j, pattern) in patterns.into_iter().enumerate() {
+            let middle = layer_of(2000, 2000, |x, y| x >= 1000 && y >= 1000 && pattern(x, y));
+            let layers = [layer_of(3000, 3000, support), middle];
+            let usual = time(&layers, 2);
+            for overhang in [100, 700, u32::MAX] {
+                let far = time(&layers, overhang);
+                let limit = 10 * usual + Duration::from_millis(200);
+                assert!(far < limit, "{usual:?} grew to {far:?} at {overhang}, for pattern {j} on support {i}");
+            }
         }
     }
 }
