@@ -32,6 +32,7 @@
   reach a diagonal neighbor, and 2 does. Only the layer just below can give support.
 - An unsupported piece can support another. What grows on an island, or starts within the overhang of
   one, is part of that island, which was already reported.
+- A 12K layer with a perforated island takes a few seconds at most, at any overhang.
 - A layer's events come in this order: unsupported starts, ledges, pieces, necks, hollows. Its ledges
   are in the order of their first cells.
 

@@ -75,7 +75,7 @@ pub fn shortest_reach(span: Span, below: [Span], overhang: u32) -> Reach? {
   if reach.squared_length <= i128(overhang) * overhang { reach } else { none }
 }
 
-fn reach_to(span: Span, below: [Span], span_index: Size) -> Reach {
+pub fn reach_to(span: Span, below: [Span], span_index: Size) -> Reach {
   proved require span_index < below.size,
     is_solid_layer(below),
     in_one_row(span),
@@ -97,12 +97,12 @@ fn reach_to(span: Span, below: [Span], span_index: Size) -> Reach {
 }
 
 // The squared distance between the nearest pixels of two spans.
-spec fn squared_gap(a: Span, b: Span) -> Int {
+pub spec fn squared_gap(a: Span, b: Span) -> Int {
   down = b.start / row_stride - a.start / row_stride
   columns_apart(a, b) * columns_apart(a, b) + down * down
 }
 
-spec fn columns_apart(a: Span, b: Span) -> Int {
+pub spec fn columns_apart(a: Span, b: Span) -> Int {
   to_the_right = b.start % row_stride - (a.end - 1) % row_stride
   to_the_left = a.start % row_stride - (b.end - 1) % row_stride
   max(0, max(to_the_right, to_the_left))
@@ -147,7 +147,7 @@ proof fn gap_is_least(a: Span, b: Span) {
   prove squared_gap(a, b) == squared_distance(near_a, near_b)
 }
 
-proof fn reach_by_gaps(span: Span, below: [Span], overhang: Int) {
+pub proof fn reach_by_gaps(span: Span, below: [Span], overhang: Int) {
   require is_solid_layer(below), in_one_row(span), span.start < span.end
   claim is_in_reach(span, below, overhang)
     == any i in 0..below.size { squared_gap(span, below[i]) <= overhang * overhang }

@@ -3,6 +3,7 @@
 import ./regions { Link, Regions }
 import ./shapes { Shape, combined, span_shape }
 import ./reach { Reach, is_in_reach, overlap_is_in_reach, shorter, shortest_reach }
+import ./span_tree { SpanTree }
 import ./spans { Span, each_overlap, is_solid_layer }
 
 pub data Support {
@@ -47,14 +48,14 @@ pub fn find_support(below: Regions, above: Regions, layer: Int, overhang: u32) -
 
   // A search takes time for each row in its radius, so it starts small and doubles. Then it goes
   // less than twice as far as a region's nearest support, however large the overhang is.
-  var radius = min(overhang, first_radius)
+  var radius = min(overhang, first_radius), tree: SpanTree? = none
   loop {
     invariant every r in 0..is_held.size {
       not is_held[r] or is_supported(r, above, below.spans, overhang)
     }
 
     proof wider_reach_supports(above, below.spans, radius, overhang)
-    for region, shortest in shortest_reaches(below.spans, above, is_held, radius) {
+    for region, shortest in shortest_reaches(below.spans, above, is_held, radius, tree) {
       some(reach) = shortest else continue
       link = Link { below: below.labels[reach.span_index], above: region }
       joints[link] = span_shape(Span { start: reach.from, end: reach.from + 1 }, layer)
@@ -63,6 +64,11 @@ pub fn find_support(below: Regions, above: Regions, layer: Int, overhang: u32) -
 
     if radius == overhang or not is_held.has(false) { return Support { joints, is_held } }
     radius = u32(min(2 * Int(radius), overhang))
+
+    // Once the rows would take longer than building a tree, that finishes the search.
+    if Int(radius) * above.labels.count(region => not is_held[region]) > below.spans.size {
+      (radius, tree) = (overhang, some(SpanTree(below.spans)))
+    }
   }
 }
 
@@ -70,8 +76,15 @@ pub fn find_support(below: Regions, above: Regions, layer: Int, overhang: u32) -
 const first_radius = 4
 
 // Returns the shortest step down from each region that isn't held yet, if it has one in the radius.
-fn shortest_reaches(below: [Span], above: Regions, is_held: [Bool], radius: u32) -> List<Reach?> {
+fn shortest_reaches(
+  below: [Span],
+  above: Regions,
+  is_held: [Bool],
+  radius: u32,
+  tree: SpanTree?,
+) -> List<Reach?> {
   proved require is_solid_layer(below), is_solid_layer(above.spans)
+  proved require if tree is some(boxes) { boxes.is_of(below) }
   claim result.size == is_held.size
   claim every region, reach in result {
     (reach is not none) == (not is_held[region] and is_supported(region, above, below, radius))
@@ -80,7 +93,10 @@ fn shortest_reaches(below: [Span], above: Regions, is_held: [Bool], radius: u32)
   var reaches = List<Reach?>.filled(is_held.size, none)
   for j, span in above.spans {
     region = above.labels[j]
-    if not is_held[region] and shortest_reach(span, below, radius) is some(reach) {
+    if is_held[region] { continue }
+    if tree is some(boxes) {
+      boxes.shorten(edit reaches[region], span, below, radius)
+    } else if shortest_reach(span, below, radius) is some(reach) {
       reaches[region] = shorter(reaches[region], reach)
     }
   }
