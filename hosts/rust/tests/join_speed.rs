@@ -37,3 +37,45 @@ fn a_lid_joins_588_672_islands_to_a_wall_with_2000_posts_in_less_than_2_seconds(
     assert!(start.elapsed() < Duration::from_secs(2), "{:?}", start.elapsed());
     assert_eq!((count(&events, |event| matches!(event, Event::PiecesJoined(_))), events.len()), (588_672, 588_672));
 }
+
+/// Returns a row's pixels from each sixth column, which is 500 times.
+fn repeated(y: u32, picture: &'static str) -> impl Iterator<Item = Run> {
+    let solid = move |left: u32| (left..).zip(picture.bytes()).filter(|&(_, pixel)| pixel == b'#');
+    (0..3000).step_by(6).flat_map(solid).map(move |(x, _)| Run { y, start: x, end: x + 1 })
+}
+
+/// The wall grows into a slab, on which 20,000 pegs stand. An island starts beside each, and the last layer joins them.
+fn time_to_join(posts: u32, island: &[&'static str], lid: &'static str) -> Duration {
+    let mut inspector = new_inspector(0);
+    for layer in 0..1000 {
+        inspector.push_layer(&wall(layer.min(posts), 3000)).unwrap();
+    }
+
+    let rows = || (2..82).step_by(2);
+    let beside_posts = |runs: Vec<Run>| [wall(posts, 3000), runs].concat();
+    let tie = Run { y: 1, start: 2999, end: 3000 };
+    let slab = (2..82).map(|y| Run { y, start: 0, end: 3000 });
+    inspector.push_layer(&beside_posts(slab.chain([tie]).collect())).unwrap();
+    inspector.push_layer(&beside_posts(rows().flat_map(|y| repeated(y, "#")).collect())).unwrap();
+    for picture in island {
+        inspector.push_layer(&beside_posts(rows().flat_map(|y| repeated(y, picture)).collect())).unwrap();
+    }
+
+    let runs = beside_posts(rows().flat_map(|y| repeated(y, lid)).collect());
+    let start = Instant::now();
+    let events = inspector.push_layer(&runs).unwrap();
+    let time = start.elapsed();
+    assert_eq!(count(&events, |event| matches!(event, Event::PiecesJoined(_))), 20_000);
+    time
+}
+
+#[test]
+fn however_islands_join_a_piece_its_old_forks_dont_slow_them() {
+    // The islands are specks, bars or forks. Each is joined by a region of its own, or its row's, or by one branch.
+    let islands: [&[&str]; 3] = [&["#.#"], &["#.###", "#.###"], &["#.###", "#.#.#", "#.#.#"]];
+    for (island, lid) in islands.iter().flat_map(|island| ["#####", "######", "###.#"].map(|lid| (island, lid))) {
+        // The least of a few tries, since the machine may be busy.
+        let [plain, forked] = [0, 999].map(|posts| (0..3).map(|_| time_to_join(posts, island, lid)).min().unwrap());
+        assert!(forked < 2 * plain + Duration::from_millis(50), "{plain:?} grew to {forked:?} for {island:?} {lid}");
+    }
+}
