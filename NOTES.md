@@ -88,6 +88,7 @@
   joint keeps its own limb's standing through later joins, until a neck is reported in the joined limb.
 - A joint that shares a load with a limb that forks may be in several necks, one for each stretch of
   that limb.
+- Islands take about as long to join a piece, however many layers it forked in before they started.
 
 ### Hollows
 - The build plate doesn't seal a hollow. One that's open to the plate drains once the print is taken

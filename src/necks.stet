@@ -52,19 +52,19 @@ pub fn Necks.advance(
 
   @set_leaves(stubs, max_load)
 
-  var fused = UnionFind(), seats = List<Size?>.filled(regions.size, none)
+  var zipper = Zipper {}, seats = List<Size?>.filled(regions.size, none)
   for i, link in joints.keys() {
     leaf = @first_leaf + i
     if seats[link.above] is some(seat) {
-      zip(edit @limbs, edit fused, seat, leaf)
+      zipper.zip(edit @limbs, seat, leaf)
     } else {
       seats[link.above] = leaf
     }
   }
 
-  for edit limb in @limbs { limb.parent = limb.parent.map(parent => fused.find(parent)) }
+  zipper.finish(edit @limbs)
   leaves = List.filled_by(regions.size, region => {
-    if seats[region] is some(seat) { return move_out(edit @limbs[fused.find(seat)]) }
+    if seats[region] is some(seat) { return move_out(edit @limbs[zipper.fused.find(seat)]) }
     joint = if layer == 0 { some(regions[region]) } else { none }
     Limb { top: layer, parent: none, cuts: Cuts(joint) }
   })
@@ -80,42 +80,66 @@ pub fn Necks.advance(
   necks
 }
 
-// Makes one path of the paths from two leaves, down to where they already meet. Limbs with the same
-// top become one, and `fused` says which is left.
-fn zip(edit limbs: [Limb], edit fused: UnionFind, left_leaf: Size, right_leaf: Size) {
-  var left: Size? = fused.find(left_leaf), right: Size? = fused.find(right_leaf)
-  var left_cuts = Cuts(none), right_cuts = Cuts(none), child: Size? = none
-  while left != right {
-    // A root's cuts go all the way down, so a side that has run out keeps its last cuts.
-    top = max(top_of(limbs, left), top_of(limbs, right))
-    from_left = step_down(limbs, edit fused, top, edit left, edit left_cuts)
-    from_right = step_down(limbs, edit fused, top, edit right, edit right_cuts)
-    if from_left is some(a) and from_right is some(b) { _ = fused.union(a, b) }
+// Zips one layer's paths together.
+type Zipper {
+  // Limbs with the same top become one, and this says which is left.
+  fused: UnionFind = UnionFind(),
+  // A root's cuts go all the way down, so they're beside a limb and every limb under it. They're
+  // added to those at the end, or each of many islands would walk the whole of one long path.
+  root_cuts: Map<Size, Cuts> = Map(),
+}
 
-    limb = fused.find(from_left else from_right else panic("one side has that top"))
-    limbs[limb].cuts = left_cuts.beside(right_cuts)
+// Makes one path of the paths from two leaves, down to where they already meet or one runs out.
+fn Zipper.zip(edit self, edit limbs: [Limb], left_leaf: Size, right_leaf: Size) {
+  var left = Walk { next: @fused.find(left_leaf) }, right = Walk { next: @fused.find(right_leaf) }
+  var child: Size? = none
+  while left.next is some(a) and right.next is some(b) and a != b {
+    (left_top, right_top) = (limbs[a].top, limbs[b].top)
+    if left_top >= right_top { left = @step_past(limbs[a]) }
+    if right_top >= left_top { right = @step_past(limbs[b]) }
+    if left_top == right_top { _ = @fused.union(a, b) }
+
+    limb = @fused.find(if left_top >= right_top { a } else { b })
     if child is some(above) { limbs[above].parent = limb }
     child = limb
+
+    if left.next is none { swap(edit left, edit right) }
+    if right.next is none and left.next is not none {
+      limbs[limb] = Limb { top: limbs[limb].top, parent: left.next, cuts: left.cuts }
+      @add_root_cuts(limb, right.cuts)
+    } else {
+      limbs[limb].cuts = left.cuts.beside(right.cuts)
+    }
   }
 }
 
-fn top_of(limbs: [Limb], at: Size?) -> Int {
-  if at is some(limb) { limbs[limb].top } else { -1 }
+// One side of a zip, with the cuts of the limb that it last passed.
+data Walk { next: Size?, cuts: Cuts = Cuts(none) }
+
+fn Zipper.step_past(edit self, limb: Limb) -> Walk {
+  Walk { next: limb.parent.map(parent => @fused.find(parent)), cuts: limb.cuts }
 }
 
-// If a path's next limb has this top, takes its cuts, moves on to its parent, and returns it.
-fn step_down(
-  limbs: [Limb],
-  edit fused: UnionFind,
-  top: Int,
-  edit next: Size?,
-  edit cuts: Cuts,
-) -> Size? {
-  limb = try next
-  if limbs[limb].top != top { return none }
-  cuts = limbs[limb].cuts
-  next = limbs[limb].parent.map(parent => fused.find(parent))
-  limb
+fn Zipper.add_root_cuts(edit self, limb: Size, take cuts: Cuts) {
+  @root_cuts[limb] = if @root_cuts.get(limb) is some(others) { others.beside(cuts) } else { cuts }
+}
+
+// Points each limb at a parent that's left, and adds the roots' cuts in one pass from the top.
+fn Zipper.finish(edit self, edit limbs: [Limb]) {
+  for i in reverse 0..limbs.size {
+    edit limb = limbs[i]
+    limb.parent = limb.parent.map(parent => @fused.find(parent))
+    cuts = @root_cuts.swap_remove(i) else continue
+
+    // Of the limbs that are fused, the one that's left is the first, so it's still to come.
+    kept = @fused.find(i)
+    if kept != i {
+      @add_root_cuts(kept, cuts)
+    } else {
+      limb.cuts = limb.cuts.beside(cuts)
+      if limb.parent is some(parent) { @add_root_cuts(parent, cuts) }
+    }
+  }
 }
 
 // Hangs each of the regions, whose leaves are the last limbs, on every limb under it.
