@@ -281,6 +281,10 @@ test "a shared load is still watched after the last branch above it has been rep
     "6: neck of 1 at 0,0,4 carries 17",
     "7: neck of 5 at 0,0,0 carries 64",
   ]
+
+  // Nor does an island hide it, by joining that branch.
+  with_island = ["#.........#", "########..#", "########..#//#", "########/#/#"]
+  expect necks_in(legs[..] + with_island, 12).last() == "7: neck of 5 at 0,0,0 carries 67"
 }
 
 test "of two joints that give way together on one limb, the lower is reported" {

@@ -86,15 +86,24 @@ pub fn Cuts.add_lower(edit self, take lower: Cuts, max_load: u64) {
 
 // The cuts of two limbs that have come to share a load.
 pub fn Cuts.beside(self, other: Cuts) -> Cuts {
-  var cuts = Cuts { weakest: @weakest.beside(other.weakest) }
-  if cuts.weakest.reported_area > 0
-      and @weakest_unreported() is some(a)
-      and other.weakest_unreported() is some(b) {
-    cuts.unreported = Box.of(a.beside(b))
+  weakest = @weakest.beside(other.weakest)
+  if weakest.reported_area == 0 { return Cuts { weakest } }
+
+  // A side that has had no report doesn't hide the other's shared cut.
+  shared = match (@weakest.reported_area, other.weakest.reported_area) {
+    (_, 0) => boxed_pair(@weakest_shared(), other.weakest)
+    (0, _) => boxed_pair(@weakest, other.weakest_shared())
+    else => none
   }
 
-  cuts
+  Cuts {
+    weakest,
+    unreported: boxed_pair(@weakest_unreported(), other.weakest_unreported()),
+    shared,
+  }
 }
+
+fn boxed_pair(left: Cut?, right: Cut?) -> Box<Cut>? { Box.of((try left).beside(try right)) }
 
 pub fn Cuts.add_load(edit self, load: Int) {
   @weakest.load += load
