@@ -96,3 +96,6 @@
 - There's no edge of the plate: all the space around the solid is outside, as is all above the last
   layer.
 - A cavity's volume leaves out any solid inside it.
+
+### Memory
+- The library has no limit of its own on memory. A caller's cap is the only one.
