@@ -102,7 +102,7 @@ pub spec fn squared_gap(a: Span, b: Span) -> Int {
   columns_apart(a, b) * columns_apart(a, b) + down * down
 }
 
-pub spec fn columns_apart(a: Span, b: Span) -> Int {
+spec fn columns_apart(a: Span, b: Span) -> Int {
   to_the_right = b.start % row_stride - (a.end - 1) % row_stride
   to_the_left = a.start % row_stride - (b.end - 1) % row_stride
   max(0, max(to_the_right, to_the_left))

@@ -18,7 +18,6 @@ proof fn boxes_are_as_far_as_spans(a: Span, b: Span) {
   claim least_reach(bounds_of(a), bounds_of(b)).0 == squared_gap(a, b)
 
   (one, other) = (bounds_of(a), bounds_of(b))
-  prove columns_between(one, other) == columns_apart(a, b)
   squares_rise(rows_between(one, other), b.start / row_stride - a.start / row_stride)
 }
 
@@ -32,6 +31,8 @@ proof fn box_is_near(tree: SpanTree, below: [Span], node: Int, span: Span, overh
   if node < tree.order.size {
     box_is_near(tree, below, 2 * node, span, overhang)
     box_is_near(tree, below, 2 * node + 1, span, overhang)
+
+    // This is why a search may skip all that's in a distant box.
     outer_box_is_no_further(bounds_of(span), tree.boxes[2 * node], tree.boxes[2 * node + 1])
   }
 }
