@@ -85,7 +85,7 @@
 - Where limbs come to share a load, each one's weakest joint is taken, reported or not. They're
   reported as one neck once they're overloaded together, if more than half of their area is in limbs
   that have had no neck reported. So a thin support that joins a reported figure adds no report. A
-  joint keeps its own limb's standing through later joins, until a neck is reported in the joined limb.
+  limb's area still counts as unreported after it joins a reported one, until they have a neck together.
 - A joint that shares a load with a limb that forks may be in several necks, one for each stretch of
   that limb.
 - Islands take about as long to join a piece, however many layers it forked in before they started.
