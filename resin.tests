@@ -1,25 +1,27 @@
 import ./src/spans { max_side }
+import ./tests/inspection { events_by_layer }
 import ./tests/pictures { runs_in }
 
 // Pushes the drawn layers, and returns a line for each event, which begins with the layer that
 // showed it.
-fn inspect(
+fn events_in(
   pictures: [Str],
   overhang: u32 = 0,
   max_load: u64 = 1000,
   max_ledge: u32? = none,
 ) -> List<Text> {
-  var inspector = Inspector(Settings { overhang, max_load, max_ledge }), lines = List<Text>()
-  for layer, picture in pictures {
-    for event in inspector.push_layer(runs_in(picture)) { lines.push("{layer}: {describe(event)}") }
+  layers = pictures.map(picture => runs_in(picture))
+  var lines = List<Text>()
+  for layer, events in events_by_layer(layers, Settings { overhang, max_load, max_ledge }) {
+    when = if layer < layers.size { "{layer}" } else { "end" }
+    for event in events { lines.push("{when}: {describe(event)}") }
   }
 
-  for event in inspector.finish() { lines.push("end: {describe(event)}") }
   lines
 }
 
-fn islands(pictures: [Str], overhang: u32 = 0) -> List<Text> {
-  inspect(pictures, overhang).filter(line => line.contains("island"))
+fn islands_in(pictures: [Str], overhang: u32 = 0) -> List<Text> {
+  events_in(pictures, overhang).filter(line => line.contains("island"))
 }
 
 fn describe(event: Event) -> Text {
@@ -39,21 +41,21 @@ fn size_and_place(shape: Shape) -> Text { "{shape.volume} at {place(shape.first)
 fn place(cell: Cell) -> Text { "{cell.x},{cell.y},{cell.layer}" }
 
 test "the plate supports the first layer, and no other" {
-  expect islands(["#.#"]) == []
-  expect islands(["", "#"], overhang: 9) == ["1: island of 1 at 0,0,1"]
-  expect islands(["#", "", "#"], overhang: 9) == ["2: island of 1 at 0,0,2"]
+  expect islands_in(["#.#"]) == []
+  expect islands_in(["", "#"], overhang: 9) == ["1: island of 1 at 0,0,1"]
+  expect islands_in(["#", "", "#"], overhang: 9) == ["2: island of 1 at 0,0,2"]
 }
 
 test "a sword tip in midair is reported at its first layer alone" {
-  expect islands(["#", "#...##", "#...##", "#..###"]) == ["1: island of 2 at 4,0,1"]
+  expect islands_in(["#", "#...##", "#...##", "#..###"]) == ["1: island of 2 at 4,0,1"]
 }
 
 test "the overhang is a straight distance, and includes its limit" {
-  expect islands(["#", ".#"], overhang: 0) == ["1: island of 1 at 1,0,1"]
-  expect islands(["#", ".#"], overhang: 1) == []
-  expect islands(["#", "/.#"], overhang: 1) == ["1: island of 1 at 1,1,1"]
-  expect islands(["#", "////...#"], overhang: 5) == []
-  expect islands(["#", "////....#"], overhang: 5) == ["1: island of 1 at 4,4,1"]
+  expect islands_in(["#", ".#"], overhang: 0) == ["1: island of 1 at 1,0,1"]
+  expect islands_in(["#", ".#"], overhang: 1) == []
+  expect islands_in(["#", "/.#"], overhang: 1) == ["1: island of 1 at 1,1,1"]
+  expect islands_in(["#", "////...#"], overhang: 5) == []
+  expect islands_in(["#", "////....#"], overhang: 5) == ["1: island of 1 at 4,4,1"]
 }
 
 test "the largest overhang reaches across the largest layer" {
@@ -66,22 +68,22 @@ test "the largest overhang reaches across the largest layer" {
 }
 
 test "an island is followed until it joins the model" {
-  expect inspect(["#", "#..#", "#.##", "####"])
+  expect events_in(["#", "#..#", "#.##", "####"])
     == ["1: island of 1 at 3,0,1", "3: piece of 3 at 3,0,1 joins 0,0,0"]
 }
 
 test "an island that never joins the model is loose" {
-  expect inspect(["#", "#.#", "#.##", "#"])
+  expect events_in(["#", "#.#", "#.##", "#"])
     == ["1: island of 1 at 2,0,1", "3: loose piece of 3 at 2,0,1"]
 
-  expect inspect(["", "#.#", "###"])[2..]
+  expect events_in(["", "#.#", "###"])[2..]
     == ["2: piece of 1 at 2,0,1 joins 0,0,1", "end: loose piece of 5 at 0,0,1"]
 }
 
-test "branches of one piece aren't said to join" { expect inspect(["###", "#.#", "###"]) == [] }
+test "branches of one piece aren't said to join" { expect events_in(["###", "#.#", "###"]) == [] }
 
 test "a piece within the overhang belongs to the nearest solid" {
-  expect inspect(["#", "#....#", "...#"], overhang: 3)
+  expect events_in(["#", "#....#", "...#"], overhang: 3)
     == ["1: island of 1 at 5,0,1", "end: loose piece of 2 at 5,0,1"]
 }
 
@@ -90,34 +92,35 @@ const ring = "#####/#...#/#####"
 const two_holes = "#####/#.#.#/#####"
 
 test "a cavity is reported by the layer that closes it" {
-  expect inspect([slab, ring, ring, slab, slab]) == ["3: cavity of 6 at 1,1,1"]
+  expect events_in([slab, ring, ring, slab, slab]) == ["3: cavity of 6 at 1,1,1"]
 }
 
 test "a hollow with a drain isn't sealed, wherever the drain is" {
-  expect inspect([slab, ring, ring]) == ["end: hollow of 6 at 1,1,1 opens"]
-  expect inspect([slab, ring, "#####/#...#/##.##", ring, slab]) == ["2: hollow of 3 at 1,1,1 opens"]
-  expect inspect([slab, "#####/....#/#####", ring, slab]) == []
-  expect inspect(["#####/##.##/#####", ring, slab]) == []
+  expect events_in([slab, ring, ring]) == ["end: hollow of 6 at 1,1,1 opens"]
+  expect events_in([slab, ring, "#####/#...#/##.##", ring, slab])
+    == ["2: hollow of 3 at 1,1,1 opens"]
+  expect events_in([slab, "#####/....#/#####", ring, slab]) == []
+  expect events_in(["#####/##.##/#####", ring, slab]) == []
 }
 
 test "two hollows that join are one cavity" {
-  expect inspect([slab, two_holes, ring, two_holes, slab])
+  expect events_in([slab, two_holes, ring, two_holes, slab])
     == ["2: hollow of 1 at 3,1,1 joins 1,1,1", "4: cavity of 7 at 1,1,1"]
 }
 
 test "a dead end drains through a branch that opens long after it was capped" {
   chimney = "#####/###.#/#####"
-  expect inspect([slab, ring, two_holes, chimney, chimney]) == ["end: hollow of 7 at 1,1,1 opens"]
+  expect events_in([slab, ring, two_holes, chimney, chimney]) == ["end: hollow of 7 at 1,1,1 opens"]
 }
 
 test "resin doesn't drain past an edge or a corner" {
-  expect inspect([".#./###/.#.", ".#./#.#/.#.", ".#./###/.#."]) == ["2: cavity of 1 at 1,1,1"]
+  expect events_in([".#./###/.#.", ".#./#.#/.#.", ".#./###/.#."]) == ["2: cavity of 1 at 1,1,1"]
 }
 
 test "a solid inside a cavity isn't counted in its volume" {
   block = "#####/#####/#####/#####/#####"
   room = "#####/#...#/#...#/#...#/#####"
-  expect inspect([block, room, "#####/#...#/#.#.#/#...#/#####", room, block])
+  expect events_in([block, room, "#####/#...#/#.#.#/#...#/#####", room, block])
     == ["2: island of 1 at 2,2,2", "3: loose piece of 1 at 2,2,2", "4: cavity of 26 at 1,1,1"]
 }
 
@@ -133,7 +136,7 @@ test "a cavity may reach every edge of the largest layer" {
 }
 
 fn necks_in(pictures: [Str], max_load: u64, overhang: u32 = 0) -> List<Text> {
-  inspect(pictures, overhang, max_load).filter(line => line.contains("neck"))
+  events_in(pictures, overhang, max_load).filter(line => line.contains("neck"))
 }
 
 test "a neck may carry its limit, and is reported once for more" {
@@ -187,7 +190,7 @@ test "an island stands on no neck, but loads the limb that it joins" {
 test "a lantern's chain is a neck, once it joins the piece on the plate" {
   lantern = ["##########", "##########.######", "##########.######", "##########.#", "############"]
   for max_load in [u64(8), 12] {
-    expect inspect(lantern, 0, max_load) == [
+    expect events_in(lantern, 0, max_load) == [
       "1: island of 6 at 11,0,1",
       "4: piece of 13 at 11,0,1 joins 0,0,0",
       "4: neck of 1 at 11,0,4 carries 13",
@@ -195,7 +198,7 @@ test "a lantern's chain is a neck, once it joins the piece on the plate" {
   }
 
   expect necks_in(lantern, 13) == []
-  expect inspect(lantern[..4], max_load: 8)
+  expect events_in(lantern[..4], max_load: 8)
     == ["1: island of 6 at 11,0,1", "end: loose piece of 13 at 11,0,1"]
 }
 
@@ -303,7 +306,7 @@ test "the limit may be anything from none to the most" {
 test "a layer's events come in order: unsupported starts, pieces, necks, hollows" {
   // The last layer roofs a cavity, joins an island, overloads the hold on the plate, and starts
   // another island.
-  expect inspect(["###/###/###", "###.#/#.#/###", "#####.#/###/###"], max_load: 2) == [
+  expect events_in(["###/###/###", "###.#/#.#/###", "#####.#/###/###"], max_load: 2) == [
     "1: island of 1 at 4,0,1",
     "2: island of 1 at 6,0,2",
     "2: piece of 1 at 4,0,1 joins 0,0,0",
@@ -315,7 +318,7 @@ test "a layer's events come in order: unsupported starts, pieces, necks, hollows
 
 test "a layer's ledges come after its unsupported starts, and before its other events" {
   layers = ["###/###/###", "###.#/#.#/###", "#####.#/###/###"]
-  expect inspect(layers, max_load: 2, max_ledge: 0) == [
+  expect events_in(layers, max_load: 2, max_ledge: 0) == [
     "1: island of 1 at 4,0,1",
     "1: ledge of 1 at 4,0,1",
     "2: island of 1 at 6,0,2",
@@ -329,6 +332,6 @@ test "a layer's ledges come after its unsupported starts, and before its other e
 }
 
 test "ledges come in the order of their own first cells, and not their regions'" {
-  expect inspect(["#.#", "#.###/#/#"], max_ledge: 1)
+  expect events_in(["#.#", "#.###/#/#"], max_ledge: 1)
     == ["1: ledge of 1 at 4,0,1", "1: ledge of 1 at 0,2,1"]
 }

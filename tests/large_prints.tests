@@ -1,7 +1,8 @@
 // Tries counts and places that are too large for the model to keep cell by cell.
 
 import random { Rng }
-import resin { Cell, Event, Inspector, Neck, Run, Settings, Shape }
+import resin { Cell, Neck, Run, Settings, Shape }
+import ./inspection { all_events, necks_among }
 import ./model { is_outside, shape_of, spaces_through }
 import ./prints { random_print }
 
@@ -9,17 +10,14 @@ fn rows(first: Int, count: Int, start: Int, end: Int) -> List<Run> {
   List.filled_by(count, i => Run { y: u32(first + i), start: u32(start), end: u32(end) })
 }
 
-fn block(volume: Int, low: Cell, high: Cell) -> Shape { Shape { volume, first: low, low, high } }
+fn cuboid(volume: Int, low: Cell, high: Cell) -> Shape { Shape { volume, first: low, low, high } }
 
-// Pushes each layer as many times as it says, and finishes.
-fn events_of(layers: [(List<Run>, Int)], max_load: u64 = u64.max_value()) -> List<Event> {
-  var inspector = Inspector(Settings { overhang: 0, max_load }), events = List<Event>()
-  for (runs, count) in layers {
-    for _ in 0..count { events.append(inspector.push_layer(runs)) }
-  }
-
-  events + inspector.finish()
+// Repeats each layer as many times as it says.
+fn stacked(layers: [(List<Run>, Int)]) -> List<List<Run>> {
+  layers.flat_map(((runs, count)) => List.filled(count, runs))
 }
+
+fn settings(max_load: u64 = u64.max_value()) -> Settings { Settings { overhang: 0, max_load } }
 
 test "a cavity's volume may need more than 32 bits, whether it's wide or tall" {
   for (depth, height) in [(5000, 1), (1, 5000)] {
@@ -27,37 +25,39 @@ test "a cavity's volume may need more than 32 bits, whether it's wide or tall" {
     walls = rows(1, depth, 0, 1) + rows(1, depth, 999_999, 1_000_000) + [slab[0], slab[depth + 1]]
     low = Cell { layer: 1, y: 1, x: 1 }
     high = Cell { layer: height, y: depth, x: 999_998 }
-    expect events_of([(slab, 1), (walls, height), (slab, 1)])
-      == [:sealed_cavity(block(4_999_990_000, low, high))]
+    expect all_events(stacked([(slab, 1), (walls, height), (slab, 1)]), settings())
+      == [:sealed_cavity(cuboid(4_999_990_000, low, high))]
   }
 }
 
 test "so may a piece's volume" {
   low = Cell { layer: 1, y: 0, x: 0 }
-  expect events_of([([], 1), (rows(0, 5000, 0, 1_000_000), 2)]) == [
-    :unsupported_start(block(5_000_000_000, low, Cell { layer: 1, y: 4999, x: 999_999 })),
-    :loose_piece(block(10_000_000_000, low, Cell { layer: 2, y: 4999, x: 999_999 })),
+  slab = rows(0, 5000, 0, 1_000_000)
+  expect all_events([[], slab, slab], settings()) == [
+    :unsupported_start(cuboid(5_000_000_000, low, Cell { layer: 1, y: 4999, x: 999_999 })),
+    :loose_piece(cuboid(10_000_000_000, low, Cell { layer: 2, y: 4999, x: 999_999 })),
   ]
 }
 
 test "so may a neck's area, its load and the limit" {
   low = Cell { layer: 0, y: 0, x: 0 }
   slab = rows(0, 5000, 0, 1_000_000)
-  joint = block(5_000_000_000, low, Cell { layer: 0, y: 4999, x: 999_999 })
-  expect events_of([(slab, 3)], 2) == [:overloaded_neck(Neck { joint, load: 15_000_000_000 })]
+  joint = cuboid(5_000_000_000, low, Cell { layer: 0, y: 4999, x: 999_999 })
+  expect all_events([slab, slab, slab], settings(max_load: 2))
+    == [:overloaded_neck(Neck { joint, load: 15_000_000_000 })]
 
-  mushroom = [(rows(0, 1, 0, 1), 1), (slab, 1)]
-  expect events_of(mushroom, 5_000_000_001) == []
-  expect events_of(mushroom, 5_000_000_000)
-    == [:overloaded_neck(Neck { joint: block(1, low, low), load: 5_000_000_001 })]
+  mushroom = [rows(0, 1, 0, 1), slab]
+  expect all_events(mushroom, settings(max_load: 5_000_000_001)) == []
+  expect all_events(mushroom, settings(max_load: 5_000_000_000))
+    == [:overloaded_neck(Neck { joint: cuboid(1, low, low), load: 5_000_000_001 })]
 }
 
 test "so may the load on a lantern's chain" {
   wall = rows(0, 10, 0, 1)
   chain = Cell { layer: 2, y: 11, x: 0 }
-  lantern = [(wall, 1), (wall + rows(11, 5000, 0, 1_000_000), 1), (wall + rows(10, 2, 0, 1), 1)]
-  expect events_of(lantern, 4_999_999_999).filter(event => event is :overloaded_neck(_))
-    == [:overloaded_neck(Neck { joint: block(1, chain, chain), load: 5_000_000_000 })]
+  lantern = [wall, wall + rows(11, 5000, 0, 1_000_000), wall + rows(10, 2, 0, 1)]
+  expect necks_among(all_events(lantern, settings(max_load: 4_999_999_999)))
+    == [Neck { joint: cuboid(1, chain, chain), load: 5_000_000_000 }]
 }
 
 // Where each column, row and layer of a small print starts in a large one, and where the last ends.
@@ -112,7 +112,7 @@ test "a print that's stretched across the largest plate has the same cavities, s
       (runs, stretch.layers[layer + 1] - stretch.layers[layer])
     })
 
-    cavities = events_of(layers)
+    cavities = all_events(stacked(layers), settings())
       .filter_map(event => if event is :sealed_cavity(shape) { some(shape) } else { none })
     trapped = spaces_through(print, print.layers).filter(space => not is_outside(space))
     expect cavities.sorted_by(shape => shape.first) == trapped.map(space => stretch.shape(space))

@@ -1,6 +1,7 @@
 // Examples of ledges and their props. Ranges include both ends.
 
-import resin { Cell, Event, Inspector, Ledge, Run, Settings, Shape }
+import resin { Cell, Event, Ledge, Run, Settings, Shape }
+import ./inspection { all_events }
 import ./pictures { runs_in }
 
 fn block(top: Int, bottom: Int, left: Int, right: Int) -> List<Run> {
@@ -14,11 +15,9 @@ fn block(top: Int, bottom: Int, left: Int, right: Int) -> List<Run> {
 fn columns(left: Int, right: Int, y: Int = 0) -> List<Run> { block(y, y, left, right) }
 fn cell(layer: Int, y: Int, x: Int) -> Cell { Cell { layer, y, x } }
 
-fn inspect(layers: [List<Run>], overhang: u32, max_ledge: u32?) -> List<Event> {
-  var inspector = Inspector(Settings { overhang, max_load: u64.max_value(), max_ledge })
-  var events = List<Event>()
-  for runs in layers { events.append(inspector.push_layer(runs)) }
-  events + inspector.finish()
+// No load is too much here, so there are no necks among these.
+fn events_at(layers: [List<Run>], overhang: u32, max_ledge: u32?) -> List<Event> {
+  all_events(layers, Settings { overhang, max_load: u64.max_value(), max_ledge })
 }
 
 // Cells in row 0 of layer 1.
@@ -35,42 +34,42 @@ fn props_at(xs: [Int]) -> List<Cell> { xs.map(x => cell(1, 0, x)) }
 fn blade(last: Int) -> List<List<Run>> { [columns(0, 2), columns(0, last), columns(0, last)] }
 
 test "a level blade is reported once, from where it's too long" {
-  expect inspect(blade(29), 2, 5) == [ledge(strip(20, 10, 29), props_at([10, 16, 22, 28]))]
-  expect inspect(blade(10), 2, 5) == [ledge(strip(1, 10, 10), props_at([10]))]
-  expect inspect(blade(9), 2, 5) == []
-  expect inspect(blade(29), 2, none) == []
+  expect events_at(blade(29), 2, 5) == [ledge(strip(20, 10, 29), props_at([10, 16, 22, 28]))]
+  expect events_at(blade(10), 2, 5) == [ledge(strip(1, 10, 10), props_at([10]))]
+  expect events_at(blade(9), 2, 5) == []
+  expect events_at(blade(29), 2, none) == []
 }
 
 test "the distance to the footing is straight" {
   shape = Shape { volume: 10, first: cell(1, 0, 3), low: cell(1, 0, 0), high: cell(1, 3, 3) }
-  expect inspect([columns(0, 0), block(0, 3, 0, 3)], 0, 2)
+  expect events_at([columns(0, 0), block(0, 3, 0, 3)], 0, 2)
     == [ledge(shape, [cell(1, 0, 3), cell(1, 2, 1), cell(1, 3, 3)])]
 }
 
 test "the footing of a wall beside a ledge doesn't count" {
   wall = columns(0, 19, y: 2)
   layers = [wall + columns(0, 0), wall + columns(0, 19)]
-  expect inspect(layers, 1, 4) == [ledge(strip(14, 6, 19), props_at([6, 11, 16]))]
-  expect inspect(layers, 2, 4) == []
+  expect events_at(layers, 1, 4) == [ledge(strip(14, 6, 19), props_at([6, 11, 16]))]
+  expect events_at(layers, 2, 4) == []
 }
 
 test "both ends of a plank on a post are one ledge" {
-  expect inspect([columns(10, 10), columns(0, 20)], 0, 3)
+  expect events_at([columns(10, 10), columns(0, 20)], 0, 3)
     == [ledge(strip(14, 0, 20), props_at([0, 4, 14, 18]))]
 }
 
 test "all of an island is a ledge, and its props hold it up" {
   (post, island) = (columns(0, 0), strip(8, 10, 17))
-  expect inspect([post, post + columns(10, 17)], 2, 3)
+  expect events_at([post, post + columns(10, 17)], 2, 3)
     == [:unsupported_start(island), ledge(island, props_at([10, 14])), :loose_piece(island)]
 
   propped = post + columns(10, 10) + columns(14, 14)
-  expect inspect([propped, post + columns(10, 17)], 2, 3) is [:pieces_joined(_)]
+  expect events_at([propped, post + columns(10, 17)], 2, 3) is [:pieces_joined(_)]
 }
 
 test "an island is a ledge at the largest max_ledge too" {
   island = strip(8, 10, 17)
-  expect inspect([[], columns(10, 17)], u32.max_value(), u32.max_value())
+  expect events_at([[], columns(10, 17)], u32.max_value(), u32.max_value())
     == [:unsupported_start(island), ledge(island, props_at([13])), :loose_piece(island)]
 }
 
@@ -79,12 +78,12 @@ test "a cavity's lid is a ledge" {
   rim = columns(0, 8) + block(1, 7, 0, 0) + block(1, 7, 8, 8) + columns(0, 8, y: 8)
   lid = Shape { volume: 9, first: cell(2, 3, 3), low: cell(2, 3, 3), high: cell(2, 5, 5) }
   cavity = Shape { volume: 49, first: cell(1, 1, 1), low: cell(1, 1, 1), high: cell(1, 7, 7) }
-  expect inspect([square, rim, square], 0, 2)
+  expect events_at([square, rim, square], 0, 2)
     == [ledge(lid, [cell(2, 3, 3), cell(2, 4, 5)]), :sealed_cavity(cavity)]
 }
 
 test "a wall that leans within the overhang has no ledge" {
-  expect inspect(List.filled_by(5, layer => columns(0, 99, y: 2 * layer)), 2, 0) == []
+  expect events_at(List.filled_by(5, layer => columns(0, 99, y: 2 * layer)), 2, 0) == []
 }
 
 test "reports past a layer's 100,000 props are cut short, and still exact" {
@@ -98,7 +97,7 @@ test "reports past a layer's 100,000 props are cut short, and still exact" {
     high: cell(1, 999_997, 999_999),
   }
 
-  expect inspect([columns(0, 0), slab], 0, 1) == [
+  expect events_at([columns(0, 0), slab], 0, 1) == [
     :unsupported_start(speck),
     ledge(most, List.filled_by(100_000, i => cell(1, 0, 2 + 2 * i)), is_cut_short: true),
     ledge(speck, [], is_cut_short: true),
@@ -108,7 +107,7 @@ test "reports past a layer's 100,000 props are cut short, and still exact" {
 
 // For each ledge, how many props it lists and whether it's cut short. Every cell is a prop.
 fn listed(layers: [List<Run>]) -> List<(Int, Bool)> {
-  inspect(layers, 0, 0).filter_map(event => {
+  events_at(layers, 0, 0).filter_map(event => {
     if event is :ledge(report) { some((report.props.size, report.is_cut_short)) } else { none }
   })
 }
@@ -133,7 +132,7 @@ test "props go to the ledge with the earlier first cell, though its region is th
 
 // The ledges of a second layer.
 fn ledges_on(below: List<Run>, above: List<Run>, overhang: u32, max_ledge: u32) -> List<Event> {
-  inspect([below, above], overhang, max_ledge).filter(event => event is :ledge(_))
+  events_at([below, above], overhang, max_ledge).filter(event => event is :ledge(_))
 }
 
 // Cells of layer 1, whose first is the corner of their box.
@@ -153,9 +152,9 @@ test "a tie for the middle goes to the earliest cell" {
 }
 
 test "the end of a blade has its prop in the middle, until it needs two" {
-  expect inspect(blade(14), 2, 5) == [ledge(strip(5, 10, 14), props_at([12]))]
-  expect inspect(blade(15), 2, 5) == [ledge(strip(6, 10, 15), props_at([12]))]
-  expect inspect(blade(16), 2, 5) == [ledge(strip(7, 10, 16), props_at([10, 16]))]
+  expect events_at(blade(14), 2, 5) == [ledge(strip(5, 10, 14), props_at([12]))]
+  expect events_at(blade(15), 2, 5) == [ledge(strip(6, 10, 15), props_at([12]))]
+  expect events_at(blade(16), 2, 5) == [ledge(strip(7, 10, 16), props_at([10, 16]))]
 }
 
 test "a ring's prop is on the ring" {

@@ -1,10 +1,11 @@
-// The library keeps only some of the cuts that it could, so there's no one list of necks to expect.
-// These check the things that it promises, on the whole print, by trying every cut.
+// The library keeps only some of the cuts that it could, so the model doesn't list every neck that
+// it will report. These check the things that it promises, on the whole print, by trying every cut.
 
 import random
-import resin { Cell, Event, Inspector, Neck, Run, Settings }
+import resin { Cell, Neck, Run, Settings }
+import ./inspection { events_by_layer, necks_among }
 import ./model { Hold, Print, components, hanging_necks, holds_of, holds_through, shape_of }
-import ./prints { random_print, untidy_runs }
+import ./prints { random_print, pixel_layers, untidy_layers }
 
 data Report { layer: Int, neck: Neck }
 
@@ -16,12 +17,12 @@ test "every neck is real, and no overloaded level is passed" (seed: u64) {
     overhang = rng.below(3)
     max_load = 1 + rng.below(16)
 
-    var inspector = Inspector(Settings { overhang: u32(overhang), max_load: u64(max_load) })
+    necks = necks_by_layer(untidy_layers(print, edit rng), overhang, max_load)
     var reports = List<Report>()
     for layer in 0..print.layers {
       holds = holds_through(print, layer, overhang)
-      events = inspector.push_layer(untidy_runs(print, layer, edit rng))
-      for neck in standing_necks(events, hanging_necks(print, layer, overhang, max_load)) {
+      hanging = hanging_necks(print, layer, overhang, max_load)
+      for neck in expect_hanging_last(necks[layer], hanging) {
         expect neck.load > max_load * neck.joint.volume
         expect is_real(neck, print, layer, holds)
         expect reports.all(earlier => earlier.neck != neck)
@@ -59,12 +60,12 @@ test "in a print with one fork, no overloaded part is passed, whatever layers it
       standing.push(pieces.flat_map(piece => piece))
     }
 
-    for report in reports_of(print, overhang, limit) {
+    for report in standing_reports(print, overhang, limit) {
       expect not standing[report.layer].has(report.neck.joint.first)
     }
 
     if limit > 0 {
-      expect reports_of(print, overhang, limit - 1)
+      expect standing_reports(print, overhang, limit - 1)
         .any(report => standing[print.layers - 1].has(report.neck.joint.first))
     }
   }
@@ -81,36 +82,40 @@ test "each island's weakest level cut is reported as it joins the plate, if it's
     for layer in 0..print.layers { print.solid.add(Cell { layer, y: 0, x: 0 }) }
     for x in 0..print.side { print.solid.add(Cell { layer: print.layers - 1, y: 0, x }) }
 
-    overhang = rng.below(3)
-    for report in reports_of(print, overhang, max_load: rng.below(5)) {
-      expect is_real(report.neck, print, report.layer, holds_through(print, report.layer, overhang))
+    (overhang, max_load) = (rng.below(3), rng.below(5))
+    necks = necks_by_layer(pixel_layers(print), overhang, max_load)
+    for layer in 0..print.layers {
+      hanging = hanging_necks(print, layer, overhang, max_load)
+      expect in_order(necks[layer].last_items(hanging.size)) == in_order(hanging)
+
+      // The layer's other necks come first, and are under their loads.
+      for neck in necks[layer][..necks[layer].size - hanging.size] {
+        expect is_real(neck, print, layer, holds_through(print, layer, overhang))
+      }
     }
   }
 }
 
-// Expects the layer's necks to end with the hanging ones, and returns the rest.
-fn standing_necks(events: [Event], hanging: [Neck]) -> List<Neck> {
-  var necks =
-    events.filter_map(event => if event is :overloaded_neck(neck) { some(neck) } else { none })
-
-  expect necks.last_items(hanging.size).sorted_by(neck => neck.joint.first)
-    == hanging.sorted_by(neck => neck.joint.first)
-  necks.truncate(necks.size - hanging.size)
-  necks
+fn necks_by_layer(layers: [List<Run>], overhang: Int, max_load: Int) -> List<List<Neck>> {
+  settings = Settings { overhang: u32(overhang), max_load: u64(max_load) }
+  events_by_layer(layers, settings).map(events => necks_among(events))
 }
 
-// Returns the necks that are under their loads, and checks the others against the model.
-fn reports_of(print: Print, overhang: Int, max_load: Int) -> List<Report> {
-  var inspector = Inspector(Settings { overhang: u32(overhang), max_load: u64(max_load) })
+fn in_order(necks: [Neck]) -> List<Neck> { necks.sorted_by(neck => neck.joint.first) }
+
+// Expects a layer's necks to end with the hanging ones, and returns the rest.
+fn expect_hanging_last(necks: [Neck], hanging: [Neck]) -> List<Neck> {
+  expect in_order(necks.last_items(hanging.size)) == in_order(hanging)
+  copy necks[..necks.size - hanging.size]
+}
+
+// Returns the necks that are under their loads, and expects the others to be the model's.
+fn standing_reports(print: Print, overhang: Int, max_load: Int) -> List<Report> {
+  necks = necks_by_layer(pixel_layers(print), overhang, max_load)
   var reports = List<Report>()
   for layer in 0..print.layers {
-    runs = print.solid_in(layer)
-      .map(cell => Run { y: u32(cell.y), start: u32(cell.x), end: u32(cell.x + 1) })
-
     hanging = hanging_necks(print, layer, overhang, max_load)
-    for neck in standing_necks(inspector.push_layer(runs), hanging) {
-      reports.push(Report { layer, neck })
-    }
+    for neck in expect_hanging_last(necks[layer], hanging) { reports.push(Report { layer, neck }) }
   }
 
   reports

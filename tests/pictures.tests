@@ -2,13 +2,15 @@
 
 import /src/spans { Run }
 
+pub fn pixel_run(y: Int, x: Int) -> Run { Run { y: u32(y), start: u32(x), end: u32(x + 1) } }
+
 // A layer is drawn as rows with a / between them, and a # for each solid pixel. Each pixel becomes
 // a run of its own.
 pub fn runs_in(picture: Str) -> List<Run> {
   var runs = List<Run>()
   for y, row in picture.split('/').list() {
     for x, pixel in row.bytes {
-      if pixel == '#' { runs.push(Run { y: u32(y), start: u32(x), end: u32(x + 1) }) }
+      if pixel == '#' { runs.push(pixel_run(y, x)) }
     }
   }
 

@@ -3,6 +3,7 @@
 import random { Rng }
 import resin { Cell, Run }
 import ./model { Print }
+import ./pictures { pixel_run }
 
 // Each cell may copy the one below, which makes pillars and shafts as well as noise.
 pub fn random_print(edit rng: Rng, columns: Int, rows: Int, layers: Int) -> Print {
@@ -26,8 +27,20 @@ pub fn random_print(edit rng: Rng, columns: Int, rows: Int, layers: Int) -> Prin
   print
 }
 
-// The layer's pixels as runs of any length, which overlap and come in any order.
-pub fn untidy_runs(print: Print, layer: Int, edit rng: Rng) -> List<Run> {
+// Each layer's pixels in order, with one run for each.
+pub fn pixel_layers(print: Print) -> List<List<Run>> {
+  List.filled_by(
+    print.layers,
+    layer => print.solid_in(layer).map(cell => pixel_run(cell.y, cell.x)),
+  )
+}
+
+// Each layer's pixels as runs of any length, which overlap and come in any order.
+pub fn untidy_layers(print: Print, edit rng: Rng) -> List<List<Run>> {
+  List.filled_by(print.layers, layer => untidy_runs(print, layer, edit rng))
+}
+
+fn untidy_runs(print: Print, layer: Int, edit rng: Rng) -> List<Run> {
   var runs = List<Run>()
   for cell in print.solid_in(layer) {
     var end = cell.x + 1

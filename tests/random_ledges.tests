@@ -1,9 +1,10 @@
 // Tries the rules for ledges on random prints.
 
 import random { Rng }
-import resin { Cell, Event, Inspector, Settings }
+import resin { Cell, Event, Settings }
+import ./inspection { all_events, events_by_layer }
 import ./model { Print, ledges_in }
-import ./prints { random_print, untidy_runs }
+import ./prints { random_print, untidy_layers }
 
 // Noise has many small ledges, and blocks have long ones.
 fn random_prints(edit rng: Rng) -> [Print; 2] {
@@ -27,20 +28,9 @@ fn random_settings(edit rng: Rng) -> Settings {
   }
 }
 
-// Returns each layer's events, and then those of finishing.
-fn inspect(print: Print, settings: Settings, edit rng: Rng) -> List<List<Event>> {
-  var inspector = Inspector(settings), events = List<List<Event>>()
-  for layer in 0..print.layers {
-    events.push(inspector.push_layer(untidy_runs(print, layer, edit rng)))
-  }
-
-  events.push(inspector.finish())
-  events
-}
-
 fn expect_the_models_ledges(print: Print, settings: Settings, edit rng: Rng) {
   max_ledge = settings.max_ledge else panic("it's on")
-  for layer, events in inspect(print, settings, edit rng) {
+  for layer, events in events_by_layer(untidy_layers(print, edit rng), settings) {
     expect events.filter(event => event is :ledge(_))
       == ledges_in(print, layer, settings.overhang, max_ledge).map(ledge => Event.ledge(ledge))
   }
@@ -48,16 +38,15 @@ fn expect_the_models_ledges(print: Print, settings: Settings, edit rng: Rng) {
 
 fn expect_pillars_to_hold(print: Print, settings: Settings, edit rng: Rng) {
   var propped = copy print
-  for event in inspect(print, settings, edit rng).flat_map(events => events) {
+  for event in all_events(untidy_layers(print, edit rng), settings) {
     :ledge(ledge) = event else continue
     for prop in ledge.props {
       for layer in 0..prop.layer { propped.solid.add(Cell { ..prop, layer }) }
     }
   }
 
-  for events in inspect(propped, settings, edit rng) {
-    expect not events.any(event => event is :ledge(_) | :unsupported_start(_))
-  }
+  expect not all_events(untidy_layers(propped, edit rng), settings)
+    .any(event => event is :ledge(_) | :unsupported_start(_))
 }
 
 test "each layer has just the ledges and props that the model finds, in order" (seed: u64) {
@@ -71,10 +60,11 @@ test "the other events are the very same as with ledges off" (seed: u64) {
   var rng = random.new(seed)
   for print in random_prints(edit rng) {
     settings = random_settings(edit rng)
-    others = inspect(print, settings, edit rng)
+    others = events_by_layer(untidy_layers(print, edit rng), settings)
       .map(events => events.filter(event => event is not :ledge(_)))
 
-    expect others == inspect(print, Settings { ..settings, max_ledge: none }, edit rng)
+    ledges_off = Settings { ..settings, max_ledge: none }
+    expect others == events_by_layer(untidy_layers(print, edit rng), ledges_off)
   }
 }
 

@@ -1,9 +1,10 @@
 // Compares the library with the plain model, on small prints of every density.
 
 import random { Rng }
-import resin { Cell, Event, Inspector, Run, Settings }
+import resin { Cell, Event, Run, Settings }
+import ./inspection { all_events, events_by_layer }
 import ./model { Print, expected_events, is_outside, shape_of, spaces_through }
-import ./prints { random_print, untidy_runs }
+import ./prints { random_print, pixel_layers, untidy_layers }
 
 fn square_print(edit rng: Rng) -> Print {
   side = 3 + rng.below(5)
@@ -30,14 +31,10 @@ test "so does each layer of a few specks, whose supports are far away" (seed: u6
 }
 
 fn expect_models_events(print: Print, overhang: Int, edit rng: Rng) {
-  var inspector = Inspector(Settings { overhang: u32(overhang), max_load: u64.max_value() })
-  for layer in 0..print.layers {
-    events = inspector.push_layer(untidy_runs(print, layer, edit rng))
+  settings = Settings { overhang: u32(overhang), max_load: u64.max_value() }
+  for layer, events in events_by_layer(untidy_layers(print, edit rng), settings) {
     expect in_any_order(events) == in_any_order(expected_events(print, layer, overhang))
   }
-
-  last_events = inspector.finish()
-  expect in_any_order(last_events) == in_any_order(expected_events(print, print.layers, overhang))
 }
 
 // This asks only about the finished print, and not about what was known at each layer.
@@ -47,33 +44,25 @@ test "the cavities are just the spaces that a bath around the finished print can
   var rng = random.new(seed)
   for _ in 0..8 {
     print = square_print(edit rng)
-    var inspector = Inspector(Settings { overhang: 1, max_load: 3 }), events = List<Event>()
-    for layer in 0..print.layers {
-      events.append(inspector.push_layer(untidy_runs(print, layer, edit rng)))
-    }
-
-    events.append(inspector.finish())
+    events = all_events(untidy_layers(print, edit rng), Settings { overhang: 1, max_load: 3 })
     trapped = spaces_through(print, print.layers).filter(space => not is_outside(space))
     expect in_any_order(events.filter(event => event is :sealed_cavity(_)))
       == in_any_order(trapped.map(space => Event.sealed_cavity(shape_of(space))))
   }
 }
 
-// The model has no say in which necks are reported, or in the order within a stage.
+// The models leave some things open, such as the order of a layer's joins, and which necks a print
+// with forks has. Those mustn't depend on the runs either.
 test "the events are the very same however the pixels are cut into runs" (seed: u64) {
   var rng = random.new(seed)
   print = random_print(edit rng, columns: 16, rows: 12, layers: 12)
   settings = Settings { overhang: u32(rng.below(3)), max_load: u64(rng.below(12)) }
-  var tidy = Inspector(settings), untidy = Inspector(settings)
-  for layer in 0..print.layers {
-    pixels = print.solid_in(layer)
-      .map(cell => Run { y: u32(cell.y), start: u32(cell.x), end: u32(cell.x + 1) })
-
+  var untidy = untidy_layers(print, edit rng)
+  for edit runs in untidy {
     // A run with no pixels may lie anywhere.
     x = u32(rng.below(17))
-    runs = untidy_runs(print, layer, edit rng) + [Run { y: u32(rng.below(13)), start: x, end: x }]
-    expect untidy.push_layer(runs) == tidy.push_layer(pixels)
+    runs.push(Run { y: u32(rng.below(13)), start: x, end: x })
   }
 
-  expect untidy.finish() == tidy.finish()
+  expect events_by_layer(untidy, settings) == events_by_layer(pixel_layers(print), settings)
 }

@@ -2,21 +2,21 @@
 // and its weakest joint can be found by trying every way down from its top.
 
 import random { Rng }
-import resin { Cell, Inspector, Neck, Settings }
+import resin { Cell, Neck, Settings }
+import ./inspection { events_by_layer, necks_among }
 import ./model { Print, components, holds_of, shape_of }
-import ./prints { untidy_runs }
+import ./prints { untidy_layers }
 
 test "an overloaded joint is reported just when most of it is in limbs with no report" (seed: u64) {
   var rng = random.new(seed)
   print = random_towers(edit rng, count: 2 + rng.below(4), layers: 6 + rng.below(9))
   max_load = 3 + rng.below(24)
 
-  var inspector = Inspector(Settings { overhang: 0, max_load: u64(max_load) })
+  settings = Settings { overhang: 0, max_load: u64(max_load) }
+  events = events_by_layer(untidy_layers(print, edit rng), settings)
   var reported = Set<Cell>()
   for layer in 0..print.layers {
-    necks = inspector.push_layer(untidy_runs(print, layer, edit rng))
-      .filter_map(event => if event is :overloaded_neck(neck) { some(neck) } else { none })
-
+    necks = necks_among(events[layer])
     for piece in components(print.solid_through(layer), []) {
       top = piece.filter(cell => cell.layer == layer)
       own = necks.filter(neck => piece.has(neck.joint.first))
