@@ -1,3 +1,4 @@
+import /tests/pictures { spans_at }
 import ./spans { position }
 
 // With so few rows and columns, generated spans often overlap or meet.
@@ -17,10 +18,6 @@ fn pixels_of(spans: [Span]) -> List<Int> {
   }
 
   pixels
-}
-
-fn spans_at(pixels: [Int]) -> List<Span> {
-  union_of(pixels.map(at => Span { start: at, end: at + 1 }))
 }
 
 test "a cut takes its own pixels and its margin" (a: List<SmallSpan>, b: List<SmallSpan>) {

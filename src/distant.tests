@@ -1,9 +1,6 @@
 import random { Rng }
+import /tests/pictures { spans_at }
 import ./spans { column_of, position }
-
-fn spans_at(pixels: [Int]) -> List<Span> {
-  union_of(pixels.map(at => Span { start: at, end: at + 1 }))
-}
 
 // The pixels of a few blocks, from specks to slabs, in a square of 40 pixels.
 fn random_pixels(edit rng: Rng, corner: Int, largest: Int) -> List<Int> {

@@ -1,6 +1,6 @@
-// Lets a test draw its layers.
+// Lets a test draw its layers, or list their pixels.
 
-import /src/spans { Run }
+import /src/spans { Run, Span, union_of }
 
 pub fn pixel_run(y: Int, x: Int) -> Run { Run { y: u32(y), start: u32(x), end: u32(x + 1) } }
 
@@ -15,4 +15,8 @@ pub fn runs_in(picture: Str) -> List<Run> {
   }
 
   runs
+}
+
+pub fn spans_at(pixels: [Int]) -> List<Span> {
+  union_of(pixels.map(at => Span { start: at, end: at + 1 }))
 }
