@@ -41,6 +41,15 @@ test "an island is followed until it joins the model" {
     == ["1: island of 1 at 3,0,1", "3: piece of 3 at 3,0,1 joins 0,0,0"]
 }
 
+test "three pieces may join at once" {
+  expect events_in(["....#", "#...#", "#.#.#", "#####"]) == [
+    "1: island of 1 at 0,0,1",
+    "2: island of 1 at 2,0,2",
+    "3: piece of 2 at 0,0,1 joins 4,0,0",
+    "3: piece of 1 at 2,0,2 joins 4,0,0",
+  ]
+}
+
 test "an island that never joins the model is loose" {
   expect events_in(["#", "#.#", "#.##", "#"])
     == ["1: island of 1 at 2,0,1", "3: loose piece of 3 at 2,0,1"]
@@ -87,10 +96,23 @@ test "resin doesn't drain past an edge or a corner" {
 }
 
 test "a solid inside a cavity isn't counted in its volume" {
-  block = "#####/#####/#####/#####/#####"
+  floor = "#####/#####/#####/#####/#####"
   room = "#####/#...#/#...#/#...#/#####"
-  expect events_in([block, room, "#####/#...#/#.#.#/#...#/#####", room, block])
+  expect events_in([floor, room, "#####/#...#/#.#.#/#...#/#####", room, floor])
     == ["2: island of 1 at 2,2,2", "3: loose piece of 1 at 2,2,2", "4: cavity of 26 at 1,1,1"]
+}
+
+test "a hollow bead in a cavity is a loose piece with a cavity of its own" {
+  floor = "#######/#######/#######/#######/#######/#######/#######"
+  room = "#######/#.....#/#.....#/#.....#/#.....#/#.....#/#######"
+  cap = "#######/#.....#/#.###.#/#.###.#/#.###.#/#.....#/#######"
+  middle = "#######/#.....#/#.###.#/#.#.#.#/#.###.#/#.....#/#######"
+  expect events_in([floor, room, cap, middle, cap, room, floor]) == [
+    "2: island of 9 at 2,2,2",
+    "4: cavity of 1 at 3,3,3",
+    "5: loose piece of 26 at 2,2,2",
+    "6: cavity of 98 at 1,1,1",
+  ]
 }
 
 test "a cavity may reach every edge of the largest layer" {

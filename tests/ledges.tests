@@ -86,6 +86,21 @@ test "a wall that leans within the overhang has no ledge" {
   expect events_at(List.filled_by(5, layer => columns(0, 99, y: 2 * layer)), 2, 0) == []
 }
 
+test "a slope has no ledge, unless one of its steps is too long" {
+  expect events_at(List.filled_by(5, layer => columns(0, 2 + 5 * layer)), 2, 3) == []
+
+  tips = [cell(1, 0, 8), cell(2, 0, 14)]
+  expect events_at(List.filled_by(3, layer => columns(0, 2 + 6 * layer)), 2, 3)
+    == tips[..].map(tip => ledge(Shape { volume: 1, first: tip, low: tip, high: tip }, [tip]))
+}
+
+test "a blade beside its own body is measured across the air between them" {
+  layers = [runs_in("##########"), runs_in("##########/#/#/##########")]
+  expect events_at(layers, 0, 3) == []
+  expect events_at(layers, 0, 2)
+    == [ledge(boxed(10, 3, 3, 0, 9), [0, 3, 6, 9].map(x => cell(1, 3, x)))]
+}
+
 test "reports past a layer's 100,000 props are cut short, and still exact" {
   slab = block(0, 999_997, 0, 999_999) + columns(5, 5, y: 999_999)
   corner = cell(1, 999_999, 5)

@@ -1,6 +1,9 @@
 // Examples of necks. A place is written as column,row,layer.
 
+import resin { Cell, Settings, Shape }
 import ./descriptions { events_in }
+import ./inspection { all_events, necks_among }
+import ./pictures { runs_in }
 
 fn necks_in(pictures: [Str], max_load: u64, overhang: u32 = 0) -> List<Text> {
   events_in(pictures, overhang, max_load).filter(line => line.contains("neck"))
@@ -69,6 +72,14 @@ test "a lantern's chain is a neck, once it joins the piece on the plate" {
     == ["1: island of 6 at 11,0,1", "end: loose piece of 13 at 11,0,1"]
 }
 
+test "a lantern may hang on a chain that leans" {
+  lantern = [
+    "##########", "##########....####", "##########....####", "##########..##", "##############",
+  ]
+  expect necks_in(lantern, 7, overhang: 1) == ["4: neck of 1 at 13,0,3 carries 8"]
+  expect necks_in(lantern, 8, overhang: 1) == []
+}
+
 // The pictures go on from column 20, and from layer 1.
 fn necks_beside_a_wall(pictures: [Str], max_load: u64) -> List<Text> {
   wall = "#".repeat(20)
@@ -116,6 +127,22 @@ test "a second neck is found after the first" {
     == ["2: neck of 1 at 0,0,1 carries 5", "5: neck of 1 at 0,0,4 carries 5"]
 }
 
+test "a pillar that's far too long is reported each time it outgrows the limit" {
+  expect necks_in(["#"; 12], 3) == [
+    "3: neck of 1 at 0,0,0 carries 4",
+    "7: neck of 1 at 0,0,4 carries 4",
+    "11: neck of 1 at 0,0,8 carries 4",
+  ]
+}
+
+test "a second thin spot shows once the first is mended" {
+  var figure = ["#####", "#", "##", "#", "#####", "#####", "#####"]
+  expect necks_in(figure, 10) == ["5: neck of 1 at 0,0,1 carries 14"]
+
+  figure[1] = "#####"
+  expect necks_in(figure, 10) == ["5: neck of 1 at 0,0,3 carries 11"]
+}
+
 test "a trunk is still watched after its last branch has been reported" {
   expect necks_in(["#####", "#...#", "###.#", "###", "###"], 3)
     == ["2: neck of 1 at 0,0,1 carries 4", "4: neck of 5 at 0,0,0 carries 17"]
@@ -141,6 +168,22 @@ test "a thin support adds no report to a figure that has one" {
   leg = "######.#"
   figure = [leg, "..##...#", leg, leg, leg, leg, "########", "########"]
   expect necks_in(figure, 12) == ["5: neck of 2 at 2,0,1 carries 26"]
+}
+
+test "two thin supports add up to more than half of a reported figure's joint" {
+  (leg, hip) = ("######.#.##", "########.##")
+  figure = [leg, "..##...#.##", leg, leg, leg, leg, hip, hip, "###########"]
+  expect necks_in(figure, 12)
+    == ["5: neck of 2 at 2,0,1 carries 26", "8: neck of 5 at 7,0,0 carries 75"]
+
+  // The second joint is the ankle, and the supports' hold on the plate.
+  layers = figure.map(picture => runs_in(picture))
+  expect necks_among(all_events(layers, Settings { overhang: 0, max_load: 12 }))[1].joint == Shape {
+    volume: 5,
+    first: Cell { layer: 0, y: 0, x: 7 },
+    low: Cell { layer: 0, y: 0, x: 2 },
+    high: Cell { layer: 1, y: 0, x: 10 },
+  }
 }
 
 test "a shared load is still watched after the last branch above it has been reported" {
