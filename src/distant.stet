@@ -7,7 +7,7 @@
 
 part proofs/distant
 
-import ./cuts { are_columns, columns_of, columns_of_span, in_columns, is_cut, meets, without }
+import ./masks { are_columns, columns_of, columns_of_span, in_columns, is_masked, meets, without }
 import ./reach { squared_distance, squares_rise }
 import ./spans { Span, covers, in_one_row, is_solid_layer, max_side, row_of, row_stride, union_of }
 
@@ -41,7 +41,7 @@ pub fn distant_from(spans: [Span], sources: [Span], radius: u32) -> List<Span> {
   left = without(spans, sources, margin: min(Int(radius), max_side))
   prove every at: Int {
     if covers(spans, at) {
-      if is_cut(at, sources, min(Int(radius), max_side)) {
+      if is_masked(at, sources, min(Int(radius), max_side)) {
         is_near(at, sources, radius)
       } else {
         radius > 0 or not is_near(at, sources, radius)

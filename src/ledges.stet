@@ -2,7 +2,7 @@
 
 part proofs/ledges
 
-import ./cuts { without }
+import ./masks { without }
 import ./distant { distant_from, is_near }
 import ./footings { Scene, positions_of, prop_count, share_props }
 import ./middles { is_as_central, middle_of }

@@ -2,7 +2,7 @@
 
 part proofs/props
 
-import ./cuts { in_columns }
+import ./masks { in_columns }
 import ./distant { Search, halves_cover, is_near, is_one_row, upper_half }
 import ./reach { squared_distance }
 import ./spans { Span, covers, is_solid_layer, row_of, row_stride }

@@ -40,7 +40,7 @@ proof fn margin_is_exact(across: Int, down: Int, margin: Int, rows_apart: Int, r
 
 proof fn own_row_is_near(at: Int, sources: [Span], radius: Int) {
   require is_pixel(at), are_sources(sources), radius >= 0
-  claim if is_cut(at, sources, min(radius, max_side)) {
+  claim if is_masked(at, sources, min(radius, max_side)) {
     is_near(at, sources, radius)
   } else {
     radius > 0 or not is_near(at, sources, radius)

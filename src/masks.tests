@@ -20,10 +20,10 @@ fn pixels_of(spans: [Span]) -> List<Int> {
   pixels
 }
 
-test "a cut takes its own pixels and its margin" (a: List<SmallSpan>, b: List<SmallSpan>) {
-  cut = pixels_of(spans_of(b))
+test "a mask takes its own pixels and its margin" (a: List<SmallSpan>, b: List<SmallSpan>) {
+  masked = pixels_of(spans_of(b))
   for margin in 0..4 {
-    left = pixels_of(spans_of(a)).filter(at => cut.all(other => (at - other).abs() > margin))
+    left = pixels_of(spans_of(a)).filter(at => masked.all(other => (at - other).abs() > margin))
     expect without(spans_of(a), spans_of(b), margin) == spans_at(left)
   }
 }

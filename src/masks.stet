@@ -1,5 +1,5 @@
-// Cuts pixels out of a layer's spans. A set of columns is written as the spans that they cover in
-// row 0.
+// Picks pixels out of a layer's spans, by a mask of other spans or by their columns. A set of
+// columns is written as the spans that they cover in row 0.
 
 import ./spans { Span, column_of, covers, is_solid_layer, is_tidy, max_side, row_stride, union_of }
 
@@ -7,42 +7,42 @@ pub spec fn are_columns(spans: [Span]) -> Bool {
   is_solid_layer(spans) and every span in spans { span.end <= max_side }
 }
 
-pub spec fn is_cut(at: Int, cuts: [Span], margin: Int) -> Bool {
-  any i in 0..cuts.size { cuts[i].start - margin <= at < cuts[i].end + margin }
+pub spec fn is_masked(at: Int, masks: [Span], margin: Int) -> Bool {
+  any i in 0..masks.size { masks[i].start - margin <= at < masks[i].end + margin }
 }
 
-// Returns the pixels that are in none of the cuts, once each cut is longer by `margin` at both
+// Returns the pixels that are in none of the masks, once each mask is longer by `margin` at both
 // ends.
-pub fn without(spans: [Span], cuts: [Span], margin: Size = 0) -> List<Span> {
-  proved require is_solid_layer(spans), is_tidy(cuts)
+pub fn without(spans: [Span], masks: [Span], margin: Size = 0) -> List<Span> {
+  proved require is_solid_layer(spans), is_tidy(masks)
   claim is_solid_layer(result)
   claim every at: Int {
-    covers(result, at) == (covers(spans, at) and not is_cut(at, cuts, margin))
+    covers(result, at) == (covers(spans, at) and not is_masked(at, masks, margin))
   }
 
   var left = List<Span>(), next = 0
   for done, span in spans {
-    // The cuts that have been passed can't reach this span or a later one.
+    // The masks that have been passed can't reach this span or a later one.
     invariant every i in done..spans.size {
-      every j in 0..next { cuts[j].end + margin <= spans[i].start }
+      every j in 0..next { masks[j].end + margin <= spans[i].start }
     }
 
     var start = span.start
-    while next < cuts.size and cuts[next].start - margin < span.end {
-      invariant 0 <= next <= cuts.size and is_solid_layer(left) and span.start <= start < span.end
+    while next < masks.size and masks[next].start - margin < span.end {
+      invariant 0 <= next <= masks.size and is_solid_layer(left) and span.start <= start < span.end
       invariant every piece in left { piece.end < start }
-      invariant every j in 0..next { cuts[j].end + margin <= start }
+      invariant every j in 0..next { masks[j].end + margin <= start }
       invariant every at: Int {
         covers(left, at)
           == ((covers(spans[..done], at) or span.start <= at < start)
-            and not is_cut(at, cuts, margin))
+            and not is_masked(at, masks, margin))
       }
 
-      cut = Span { start: cuts[next].start - margin, end: cuts[next].end + margin }
-      if start < cut.start { left.push(Span { start, end: cut.start }) }
-      start = max(start, cut.end)
+      mask = Span { start: masks[next].start - margin, end: masks[next].end + margin }
+      if start < mask.start { left.push(Span { start, end: mask.start }) }
+      start = max(start, mask.end)
 
-      // This cut may reach the next span too.
+      // This mask may reach the next span too.
       if start >= span.end { break }
       next += 1
     }
