@@ -13,7 +13,8 @@
 // has no place for the other pairs.
 
 import graph { UnionFind }
-import ./loads { Cuts, Neck }
+import ./cuts { Cuts }
+import ./loads { Neck }
 import ./regions { Link }
 import ./shapes { Shape }
 

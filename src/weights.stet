@@ -6,13 +6,23 @@
 
 import ./bodies { Bodies, Change }
 import ./joints { Joint }
-import ./loads { Cut, Neck }
+import ./loads { Neck, overloaded_neck, spare_load }
 import ./regions { Link }
 import ./shapes { Cell, Shape, combined }
 
+// The part of an island that's below a cut, and the joint that it hangs on.
+data Weight { joint: Joint, load: Int }
+
+fn Weight.spare_load(self, max_load: u64) -> i128 { spare_load(@joint.area, @load, max_load) }
+
+// The weight with the least load to spare is first, and the earliest of a tie.
+fn Weight.rank(self, max_load: u64) -> (i128, Cell) {
+  (@spare_load(max_load), @joint.shape().first)
+}
+
 pub type Weights {
-  // The weakest cut of each island that has an overloaded one, by the island's first cell.
-  weakest: Map<Cell, Cut> = Map(),
+  // For each island that has an overloaded cut, the weight on its weakest, by its first cell.
+  weakest: Map<Cell, Weight> = Map(),
 }
 
 pub fn Weights.new() -> Weights { Weights {} }
@@ -31,8 +41,8 @@ pub fn Weights.hang(edit self, pieces: Bodies, joints: Map<Link, Shape>, max_loa
 
   for label, joint in totals {
     island = pieces.shapes[label]
-    cut = Cut { joint: Joint(joint), load: island.volume }
-    if cut.spare_load(max_load) < 0 { @keep_weaker(island.first, cut, max_load) }
+    weight = Weight { joint: Joint(joint), load: island.volume }
+    if weight.spare_load(max_load) < 0 { @keep_weaker(island.first, weight, max_load) }
   }
 }
 
@@ -45,10 +55,10 @@ pub fn Weights.follow(edit self, changes: [Change], max_load: u64) -> List<Neck>
     match change {
       :ended(piece) => _ = @weakest.swap_remove(piece.first)
       :joined(join) => {
-        cut = @weakest.swap_remove(join.part.first) else continue
+        weight = @weakest.swap_remove(join.part.first) else continue
         if join.into.layer > 0 {
-          @keep_weaker(join.into, cut, max_load)
-        } else if cut.overloaded_neck(max_load) is some(neck) {
+          @keep_weaker(join.into, weight, max_load)
+        } else if overloaded_neck(weight.joint, weight.load, max_load) is some(neck) {
           necks.push(neck)
         }
       }
@@ -58,13 +68,7 @@ pub fn Weights.follow(edit self, changes: [Change], max_load: u64) -> List<Neck>
   necks
 }
 
-fn Weights.keep_weaker(edit self, island: Cell, cut: Cut, max_load: u64) {
-  edit kept = @weakest.get_or_insert(island, cut)
-  if rank(cut, max_load) < rank(kept, max_load) { kept = cut }
-}
-
-// The cut with the least load to spare is first, and the earliest of a tie.
-fn rank(cut: Cut, max_load: u64) -> (i128, Cell) {
-  joint = cut.joint else panic("an island is only hung on a joint")
-  (cut.spare_load(max_load), joint.shape().first)
+fn Weights.keep_weaker(edit self, island: Cell, weight: Weight, max_load: u64) {
+  edit kept = @weakest.get_or_insert(island, weight)
+  if weight.rank(max_load) < kept.rank(max_load) { kept = weight }
 }
