@@ -48,7 +48,7 @@ pub fn Necks.advance(
   stubs = joints.map((link, joint) => Limb {
     top: layer,
     parent: @first_leaf + link.below,
-    cuts: Cuts(joint),
+    cuts: Cuts.at(joint),
   })
 
   @set_leaves(stubs, max_load)
@@ -66,8 +66,8 @@ pub fn Necks.advance(
   zipper.finish(edit @limbs)
   leaves = List.filled_by(regions.size, region => {
     if seats[region] is some(seat) { return move_out(edit @limbs[zipper.fused.find(seat)]) }
-    joint = if layer == 0 { some(regions[region]) } else { none }
-    Limb { top: layer, parent: none, cuts: Cuts(joint) }
+    cuts = if layer == 0 { Cuts.at(regions[region]) } else { Cuts.floating() }
+    Limb { top: layer, parent: none, cuts }
   })
 
   @set_leaves(leaves, max_load)
@@ -115,7 +115,7 @@ fn Zipper.zip(edit self, edit limbs: [Limb], left_leaf: Size, right_leaf: Size) 
 }
 
 // One side of a zip, with the cuts of the limb that it last passed.
-data Walk { next: Size?, cuts: Cuts = Cuts(none) }
+data Walk { next: Size?, cuts: Cuts = Cuts.floating() }
 
 fn Zipper.step_past(edit self, limb: Limb) -> Walk {
   Walk { next: limb.parent.map(parent => @fused.find(parent)), cuts: limb.cuts }
@@ -167,13 +167,10 @@ fn Necks.set_leaves(edit self, take leaves: List<Limb>, max_load: u64) {
   var forks = List<Limb>(), new_indexes = List<Size?>.filled(@limbs.size, none)
   for i in 0..@limbs.size {
     if branches[i] == 0 { continue }
-    var limb = move_out(edit @limbs[i])
-    attach(edit limb, edit @limbs, new_indexes, max_load)
-    if branches[i] == 1 {
-      @limbs[i] = limb
-    } else {
+    attach(edit @limbs[i], edit @limbs[..i], new_indexes, max_load)
+    if branches[i] > 1 {
       new_indexes[i] = forks.size
-      forks.push(limb)
+      forks.push(move_out(edit @limbs[i]))
     }
   }
 
@@ -189,13 +186,14 @@ fn attach(edit limb: Limb, edit old_limbs: [Limb], new_indexes: [Size?], max_loa
   parent = limb.parent else return
   limb.parent = new_indexes[parent]
   if limb.parent is none {
-    lower = move_out(edit old_limbs[parent])
+    edit lower = old_limbs[parent]
+    lower.cuts.add_upper(limb.cuts, max_load)
+    limb.cuts = lower.cuts.move_out()
     limb.parent = lower.parent
-    limb.cuts.add_lower(take lower.cuts, max_load)
   }
 }
 
-// Saves copying a limb's boxes. What's left in its place leads to no leaf.
+// Returns a limb that won't be read again where it was, without copying its cuts.
 fn move_out(edit limb: Limb) -> Limb {
-  replace(edit limb, Limb { top: limb.top, parent: none, cuts: Cuts(none) })
+  Limb { top: limb.top, parent: limb.parent, cuts: limb.cuts.move_out() }
 }
