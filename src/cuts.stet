@@ -93,20 +93,19 @@ fn Cuts.weakest_shared(self) -> Cut? {
 
 // Lengthens the limb by the one that stands on it.
 pub fn Cuts.add_upper(edit self, upper: Cuts, max_load: u64) {
-  weakest = if upper.weakest.is_weaker(@weakest, max_load) { upper.weakest } else { @weakest }
-  if weakest.kind() == :unreported {
-    self = Cuts { weakest }
-    return
+  is_upper_weaker = upper.weakest.is_weaker(@weakest, max_load)
+  kind = if is_upper_weaker { upper.weakest.kind() } else { @weakest.kind() }
+
+  var unreported: Cut? = none, shared: Cut? = none
+  if kind != :unreported {
+    unreported = weaker(@weakest_unreported(), upper.weakest_unreported(), max_load)
   }
 
-  unreported = weaker(@weakest_unreported(), upper.weakest_unreported(), max_load)
-  shared = if weakest.kind() == :reported {
-    weaker(@weakest_shared(), upper.weakest_shared(), max_load)
-  } else {
-    none
+  if kind == :reported {
+    shared = weaker(@weakest_shared(), upper.weakest_shared(), max_load)
   }
 
-  @weakest = weakest
+  if is_upper_weaker { @weakest = upper.weakest }
   store(edit @unreported, unreported)
   store(edit @shared, shared)
 }
