@@ -1,9 +1,9 @@
 // Shows that props do their job. If a pillar rises from the plate to each prop of a print, then
 // every layer after the first meets the requirements below, and so has no ledge and no island.
 
+import ./src/distances { are_near }
 import ./src/footings { Scene, positions_of }
 import ./src/ledges { Ledge }
-import ./src/props { are_near }
 import ./src/regions { is_closed }
 import ./src/shapes { first_is_in }
 import ./src/spans { covers }

@@ -8,18 +8,8 @@
 part proofs/distant
 
 import ./masks { are_columns, columns_of, columns_of_span, in_columns, is_masked, meets, without }
-import ./reach { squared_distance, squares_rise }
+import ./distances { is_near, squared_distance, squares_rise }
 import ./spans { Span, covers, in_one_row, is_solid_layer, max_side, row_of, row_stride, union_of }
-
-// Some pixel of the source is within the radius.
-pub spec fn reaches(source: Span, at: Int, radius: Int) -> Bool {
-  opaque
-  any to in source.start..source.end { squared_distance(at, to) <= radius * radius }
-}
-
-pub spec fn is_near(at: Int, sources: [Span], radius: Int) -> Bool {
-  any i in 0..sources.size { reaches(sources[i], at, radius) }
-}
 
 pub spec fn is_pixel(at: Int) -> Bool {
   0 <= at and at / row_stride < max_side and at % row_stride < max_side
@@ -192,8 +182,8 @@ fn columns_reached(source: Span, rows_apart: Int, radius: u32) -> Span? {
     if is_pixel(at) {
       is_reached = result is some(reached) and reached.start <= at % row_stride < reached.end
       down = (at / row_stride - source.start / row_stride).abs()
-      (if is_reached and down <= rows_apart { reaches(source, at, radius) })
-        and if reaches(source, at, radius) and down >= rows_apart { is_reached }
+      (if is_reached and down <= rows_apart { is_near(at, [source], radius) })
+        and if is_near(at, [source], radius) and down >= rows_apart { is_reached }
     }
   } by {
     reach_by_gap(source, at, radius)
@@ -209,9 +199,9 @@ fn columns_reached(source: Span, rows_apart: Int, radius: u32) -> Span? {
     if is_pixel(at) {
       down = (at / row_stride - source.start / row_stride).abs()
       if columns_off(source, at) <= margin {
-        down > rows_apart or reaches(source, at, radius)
+        down > rows_apart or is_near(at, [source], radius)
       } else {
-        down < rows_apart or not reaches(source, at, radius)
+        down < rows_apart or not is_near(at, [source], radius)
       }
     }
   } by {

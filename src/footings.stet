@@ -1,8 +1,9 @@
 // Says what a layer's ledges are in terms of pixels, and what their reports have to say.
 
+import ./distances { are_near, is_near }
 import ./ledges { Ledge }
 import ./middles { is_as_central }
-import ./props { are_near, are_spaced, is_propped }
+import ./props { are_spaced, is_propped }
 import ./regions { Regions }
 import ./shapes { Cell, Shape, describes, spot_of }
 import ./spans { Span, covers, row_stride }
@@ -17,7 +18,7 @@ pub spec fn Scene.is_in_region(self, at: Int, region: Int) -> Bool {
 
 pub spec fn Scene.is_in_footing(self, at: Int, region: Int) -> Bool {
   opaque
-  @is_in_region(at, region) and any to: Int { covers(@below, to) and are_near(at, to, @overhang) }
+  @is_in_region(at, region) and is_near(at, @below, @overhang)
 }
 
 pub spec fn Scene.is_in_ledge(self, at: Int, region: Int) -> Bool {

@@ -1,7 +1,7 @@
 // Says what an island is in terms of pixels alone, and shows that the unsupported regions are just
 // those.
 
-import ./reach { squared_distance }
+import ./distances { is_near }
 import ./regions { Regions, is_region }
 import ./shapes { describes, spot_of }
 import ./spans { Span, covers }
@@ -26,11 +26,7 @@ pub spec fn is_island(
 
 spec fn has_support(spots: Spots, below: [Span], overhang: Int) -> Bool {
   opaque
-  any spot: Spot {
-    spots.has(spot) and any to: Int {
-      covers(below, to) and squared_distance(spot.at, to) <= overhang * overhang
-    }
-  }
+  any spot: Spot { spots.has(spot) and is_near(spot.at, below, overhang) }
 }
 
 proof fn support_is_by_pixels(

@@ -3,10 +3,11 @@
 part proofs/ledges
 
 import ./masks { without }
-import ./distant { distant_from, is_near }
+import ./distances { are_near, is_near }
+import ./distant { distant_from }
 import ./footings { Scene, positions_of, prop_count, share_props }
 import ./middles { is_as_central, middle_of }
-import ./props { are_near, are_spaced, first_props, is_propped }
+import ./props { are_spaced, first_props, is_propped }
 import ./regions { Regions }
 import ./shapes { Cell, Shape, cell_at, combined, describes, span_shape, spot_of }
 import ./spans { Span, covers, each_overlap, is_solid_layer, is_tidy, row_stride }
@@ -104,7 +105,6 @@ fn find_overreaches(
   if layer == 0 { return [] }
 
   beyond_footing = distant_from(above.spans, below, overhang)
-  proof footing_is_near(scene)
   if beyond_footing.is_empty() { return [] }
 
   footings = by_region(without(above.spans, beyond_footing), above, proof_only(layer))
@@ -206,14 +206,6 @@ fn is_held_by(overreach: Overreach, prop: Int, overhang: u32, max_ledge: u32) ->
   }
 
   still_left = distant_from(left, new_footing, max_ledge)
-  prove every at: Int {
-    covers(still_left, at)
-      == (covers(left, at)
-        and not any to: Int { covers(new_footing, to) and are_near(at, to, max_ledge) })
-  } by {
-    near_by_pixels(at, new_footing, max_ledge)
-  }
-
   prove if still_left.size > 0 { covers(still_left, still_left[0].start) }
   still_left.is_empty()
 }

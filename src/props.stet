@@ -3,14 +3,9 @@
 part proofs/props
 
 import ./masks { in_columns }
-import ./distant { Search, halves_cover, is_near, is_one_row, upper_half }
-import ./reach { squared_distance }
+import ./distances { are_near, is_near, squared_distance }
+import ./distant { Search, halves_cover, is_one_row, upper_half }
 import ./spans { Span, covers, is_solid_layer, row_of, row_stride }
-
-pub spec fn are_near(a: Int, b: Int, radius: Int) -> Bool {
-  opaque
-  squared_distance(a, b) <= radius * radius
-}
 
 // The props are in order, and each is further than `spacing` from all that come before it.
 pub spec fn are_spaced(props: [Int], spacing: Int) -> Bool {

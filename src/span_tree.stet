@@ -4,7 +4,8 @@
 
 part proofs/span_tree
 
-import ./reach { Reach, is_in_reach, reach_by_gaps, reach_to, shorter, squared_gap, squares_rise }
+import ./distances { is_in_reach, reach_by_gaps, squared_gap, squares_rise }
+import ./reach { Reach, reach_to, shorter }
 import ./spans {
   Span, column_of, in_one_row, is_solid_layer, max_side, position, row_of, row_stride,
 }

@@ -2,7 +2,8 @@
 
 import ./regions { Link, Regions }
 import ./shapes { Shape, combined, span_shape }
-import ./reach { Reach, is_in_reach, overlap_is_in_reach, shorter, shortest_reach }
+import ./distances { is_in_reach, overlap_is_in_reach }
+import ./reach { Reach, shorter, shortest_reach }
 import ./span_tree { SpanTree }
 import ./spans { Span, each_overlap, is_solid_layer }
 

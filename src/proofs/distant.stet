@@ -13,7 +13,7 @@ proof fn reach_by_gap(source: Span, at: Int, radius: Int) {
 
   require in_one_row(source), source.start < source.end, is_pixel(at)
 
-  claim reaches(source, at, radius) == (across * across + down * down <= radius * radius)
+  claim is_near(at, [source], radius) == (across * across + down * down <= radius * radius)
 
   prove every to in source.start..source.end {
     across * across + down * down <= squared_distance(at, to)
@@ -49,9 +49,9 @@ proof fn own_row_is_near(at: Int, sources: [Span], radius: Int) {
   margin = min(radius, max_side)
   prove every source in sources {
     if source.start - margin <= at < source.end + margin {
-      reaches(source, at, radius)
+      is_near(at, [source], radius)
     } else {
-      radius > 0 or not reaches(source, at, radius)
+      radius > 0 or not is_near(at, [source], radius)
     }
   } by {
     reach_by_gap(source, at, radius)

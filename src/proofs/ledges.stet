@@ -88,20 +88,6 @@ spec fn is_right_for(report: Ledge, overreach: Overreach, scene: Scene) -> Bool 
     }
 }
 
-proof fn near_by_pixels(at: Int, sources: [Span], radius: Int) {
-  claim is_near(at, sources, radius)
-    == any to: Int { covers(sources, to) and are_near(at, to, radius) }
-}
-
-proof fn footing_is_near(scene: Scene) {
-  claim every region: Int {
-    every at: Int {
-      scene.is_in_footing(at, region)
-        == (scene.is_in_region(at, region) and is_near(at, scene.below, scene.overhang))
-    }
-  }
-}
-
 proof fn ledge_is_distant(
   ledge: [Span],
   beyond: [Span],
@@ -120,10 +106,6 @@ proof fn ledge_is_distant(
   }
 
   claim is_ledge_of(ledge, scene, region)
-
-  prove every at: Int { covers(ledge, at) == scene.is_in_ledge(at, region) } by {
-    near_by_pixels(at, footing, scene.max_ledge)
-  }
 }
 
 // No two regions share a pixel, so no two ledges begin at the same one.
