@@ -8,8 +8,10 @@
 part proofs/distant
 
 import ./masks { are_columns, columns_of, columns_of_span, in_columns, is_masked, meets, without }
-import ./distances { is_near, squared_distance, squares_rise }
-import ./spans { Span, covers, in_one_row, is_solid_layer, max_side, row_of, row_stride, union_of }
+import ./distances { columns_apart, is_near, reach_by_gaps, squared_gap }
+import ./spans {
+  Span, covers, in_one_row, is_solid_layer, max_side, pixel_span, row_of, row_stride, union_of,
+}
 
 pub spec fn is_pixel(at: Int) -> Bool {
   0 <= at and at / row_stride < max_side and at % row_stride < max_side
@@ -186,7 +188,7 @@ fn columns_reached(source: Span, rows_apart: Int, radius: u32) -> Span? {
         and if is_near(at, [source], radius) and down >= rows_apart { is_reached }
     }
   } by {
-    reach_by_gap(source, at, radius)
+    near_by_gap(at, source, radius)
   }
 
   if rows_apart > radius { return none }
@@ -198,7 +200,7 @@ fn columns_reached(source: Span, rows_apart: Int, radius: u32) -> Span? {
   prove every at: Int {
     if is_pixel(at) {
       down = (at / row_stride - source.start / row_stride).abs()
-      if columns_off(source, at) <= margin {
+      if columns_apart(pixel_span(at), source) <= margin {
         down > rows_apart or is_near(at, [source], radius)
       } else {
         down < rows_apart or not is_near(at, [source], radius)
@@ -206,7 +208,7 @@ fn columns_reached(source: Span, rows_apart: Int, radius: u32) -> Span? {
     }
   } by {
     margin_is_exact(
-      columns_off(source, at),
+      columns_apart(pixel_span(at), source),
       source.start / row_stride - at / row_stride,
       margin,
       rows_apart,

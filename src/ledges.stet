@@ -10,7 +10,7 @@ import ./middles { is_as_central, middle_of }
 import ./props { are_spaced, first_props, is_propped }
 import ./regions { Regions }
 import ./shapes { Cell, Shape, cell_at, combined, describes, span_shape, spot_of }
-import ./spans { Span, covers, each_overlap, is_solid_layer, is_tidy, row_stride }
+import ./spans { Span, covers, each_overlap, is_solid_layer, is_tidy, pixel_span, row_stride }
 import ./spots { Spot, Spots, are_apart, spots_in, together }
 
 // The cells of one region that are further than `max_ledge` from all of that region's footing.
@@ -191,7 +191,7 @@ fn is_held_by(overreach: Overreach, prop: Int, overhang: u32, max_ledge: u32) ->
   Overreach { beyond_footing, ledge } = overreach
 
   // The prop's own pixel usually reaches all of the ledge.
-  pillar = [Span { start: prop, end: prop + 1 }]
+  pillar = [pixel_span(prop)]
   left = distant_from(ledge, pillar, max_ledge)
   prove every at: Int {
     covers(left, at) == (covers(ledge, at) and not are_near(at, prop, max_ledge))

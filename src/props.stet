@@ -5,7 +5,7 @@ part proofs/props
 import ./masks { in_columns }
 import ./distances { are_near, is_near, squared_distance }
 import ./distant { Search, halves_cover, is_one_row, upper_half }
-import ./spans { Span, covers, is_solid_layer, row_of, row_stride }
+import ./spans { Span, covers, is_solid_layer, pixel_span, row_of, row_stride }
 
 // The props are in order, and each is further than `spacing` from all that come before it.
 pub spec fn are_spaced(props: [Int], spacing: Int) -> Bool {
@@ -81,7 +81,7 @@ fn add_props(edit props: List<Int>, band: [Span], outer: Search, count: Size) {
 
     // The lower half has to keep clear of the upper half's props too.
     spec sources = search.sources
-    search.sources.append(props[known..].map(at => Span { start: at, end: at + 1 }))
+    search.sources.append(props[known..].map(at => pixel_span(at)))
     prove every at: Int {
       if covers(band[half..], at) { search.finds(at) != is_propped(at, props, search.radius) }
     } by {

@@ -17,6 +17,8 @@ pub fn position(x: Int, y: Int) -> Int { y * row_stride + x }
 pub fn column_of(at: Int) -> Int { at.floor_mod(row_stride) }
 pub fn row_of(at: Int) -> Int { at.floor_div(row_stride) }
 
+pub fn pixel_span(at: Int) -> Span { Span { start: at, end: at + 1 } }
+
 pub spec fn covers(spans: [Span], at: Int) -> Bool {
   any i in 0..spans.size { spans[i].start <= at < spans[i].end }
 }

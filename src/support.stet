@@ -5,7 +5,7 @@ import ./shapes { Shape, combined, span_shape }
 import ./distances { is_in_reach, overlap_is_in_reach }
 import ./reach { Reach, shorter, shortest_reach }
 import ./span_tree { SpanTree }
-import ./spans { Span, each_overlap, is_solid_layer }
+import ./spans { Span, each_overlap, is_solid_layer, pixel_span }
 
 pub data Support {
   // The cells by which a region below holds a region above, for each pair that's linked.
@@ -59,7 +59,7 @@ pub fn find_support(below: Regions, above: Regions, layer: Int, overhang: u32) -
     for region, shortest in shortest_reaches(below.spans, above, is_held, radius, tree) {
       some(reach) = shortest else continue
       link = Link { below: below.labels[reach.span_index], above: region }
-      joints[link] = span_shape(Span { start: reach.from, end: reach.from + 1 }, layer)
+      joints[link] = span_shape(pixel_span(reach.from), layer)
       is_held[region] = true
     }
 

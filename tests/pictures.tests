@@ -1,6 +1,6 @@
 // Lets a test draw its layers, or list their pixels.
 
-import /src/spans { Run, Span, union_of }
+import /src/spans { Run, Span, pixel_span, union_of }
 
 pub fn pixel_run(y: Int, x: Int) -> Run { Run { y: u32(y), start: u32(x), end: u32(x + 1) } }
 
@@ -17,6 +17,4 @@ pub fn runs_in(picture: Str) -> List<Run> {
   runs
 }
 
-pub fn spans_at(pixels: [Int]) -> List<Span> {
-  union_of(pixels.map(at => Span { start: at, end: at + 1 }))
-}
+pub fn spans_at(pixels: [Int]) -> List<Span> { union_of(pixels.map(at => pixel_span(at))) }

@@ -2,28 +2,11 @@
 
 part of distant
 
-spec fn columns_off(source: Span, at: Int) -> Int {
-  x = at % row_stride
-  max(0, max(source.start % row_stride - x, x - (source.end - 1) % row_stride))
-}
-
-proof fn reach_by_gap(source: Span, at: Int, radius: Int) {
-  spec across = columns_off(source, at)
-  spec down = source.start / row_stride - at / row_stride
-
+proof fn near_by_gap(at: Int, source: Span, radius: Int) {
   require in_one_row(source), source.start < source.end, is_pixel(at)
+  claim is_near(at, [source], radius) == (squared_gap(pixel_span(at), source) <= radius * radius)
 
-  claim is_near(at, [source], radius) == (across * across + down * down <= radius * radius)
-
-  prove every to in source.start..source.end {
-    across * across + down * down <= squared_distance(at, to)
-  } by {
-    squares_rise(across, to % row_stride - at % row_stride)
-  }
-
-  nearest = max(source.start, min(source.end - 1, at + down * row_stride))
-  prove across == (nearest % row_stride - at % row_stride).abs()
-  prove squared_distance(at, nearest) == across * across + down * down
+  reach_by_gaps(pixel_span(at), [source], radius)
 }
 
 proof fn margin_is_exact(across: Int, down: Int, margin: Int, rows_apart: Int, radius: Int) {
@@ -54,7 +37,7 @@ proof fn own_row_is_near(at: Int, sources: [Span], radius: Int) {
       radius > 0 or not is_near(at, [source], radius)
     }
   } by {
-    reach_by_gap(source, at, radius)
+    near_by_gap(at, source, radius)
     if source.start - margin <= at < source.end + margin {
       prove source.start / row_stride == at / row_stride
     }
