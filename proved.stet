@@ -42,15 +42,15 @@ pub proof fn pillars_leave_no_fault(before: Scene, ledges: [Ledge], after: Scene
   claim is_supported(region, after.above, after.below, after.overhang)
 
   prove every at: Int {
-    if after.is_in_region(at, region) { is_held(at, after, region) }
+    if after.is_in_region(at, region) { after.is_near_footing(at, region) }
   } by {
     if covers(before.above.spans, at) {
       pixel_has_a_region(before, at)
       prove every old_region in 0..before.above.shapes.size {
-        if before.is_in_region(at, old_region) { is_held(at, after, region) }
+        if before.is_in_region(at, old_region) { after.is_near_footing(at, region) }
       } by {
         regions_only_grow(before, old_region, after, region, at)
-        old_pixel_is_held(before, ledges, old_region, after, region, at)
+        old_pixel_is_near_footing(before, ledges, old_region, after, region, at)
       }
     }
   }
@@ -64,24 +64,18 @@ pub proof fn pillars_leave_no_fault(before: Scene, ledges: [Ledge], after: Scene
 }
 
 // A lone prop is kept from its ledge's middle only if a pillar there would really leave a ledge.
-pub proof fn held_means_no_ledge_is_left(before: Scene, prop: Int, after: Scene, region: Int) {
+pub proof fn mended_means_no_ledge_is_left(before: Scene, prop: Int, after: Scene, region: Int) {
   require after == Scene { ..before, below: after.below }
   require every at: Int {
     covers(after.below, at) == (covers(before.below, at) or at == prop)
   }
 
-  claim before.is_held_by(prop, region) == every at: Int { not after.is_in_ledge(at, region) }
+  claim before.is_mended_by(prop, region) == every at: Int { not after.is_in_ledge(at, region) }
 
   prove every to: Int {
     after.is_in_footing(to, region)
       == (before.is_in_footing(to, region)
         or (before.is_in_region(to, region) and are_near(to, prop, before.overhang)))
-  }
-}
-
-spec fn is_held(at: Int, scene: Scene, region: Int) -> Bool {
-  any to: Int {
-    scene.is_in_footing(to, region) and are_near(at, to, scene.max_ledge)
   }
 }
 
@@ -107,7 +101,7 @@ proof fn regions_only_grow(before: Scene, old_region: Int, after: Scene, region:
   prove is_closed(grown, before.above.spans, before.layer)
 }
 
-proof fn old_pixel_is_held(
+proof fn old_pixel_is_near_footing(
   before: Scene,
   ledges: [Ledge],
   old_region: Int,
@@ -126,11 +120,11 @@ proof fn old_pixel_is_held(
     if before.is_in_region(other, old_region) { after.is_in_region(other, region) }
   }
 
-  claim is_held(at, after, region)
+  claim after.is_near_footing(at, region)
 
   if before.is_in_ledge(at, old_region) {
     prove every ledge in ledges {
-      if before.is_advised(ledge, old_region) { is_held(at, after, region) }
+      if before.is_advised(ledge, old_region) { after.is_near_footing(at, region) }
     } by {
       prove every prop in positions_of(ledge.props) { after.is_in_footing(prop, region) }
     }

@@ -21,11 +21,13 @@ pub spec fn Scene.is_in_footing(self, at: Int, region: Int) -> Bool {
   @is_in_region(at, region) and is_near(at, @below, @overhang)
 }
 
+pub spec fn Scene.is_near_footing(self, at: Int, region: Int) -> Bool {
+  any to: Int { @is_in_footing(to, region) and are_near(at, to, @max_ledge) }
+}
+
 pub spec fn Scene.is_in_ledge(self, at: Int, region: Int) -> Bool {
   opaque
-  @layer > 0
-    and @is_in_region(at, region)
-    and not any to: Int { @is_in_footing(to, region) and are_near(at, to, @max_ledge) }
+  @layer > 0 and @is_in_region(at, region) and not @is_near_footing(at, region)
 }
 
 // The report's count, box and first cell are those of the region's ledge.
@@ -63,7 +65,7 @@ pub spec fn Scene.is_middle(self, middle: Int, box: Shape, region: Int) -> Bool 
 }
 
 // A pillar under the prop gives the region footing within `max_ledge` of all of its ledge.
-pub spec fn Scene.is_held_by(self, prop: Int, region: Int) -> Bool {
+pub spec fn Scene.is_mended_by(self, prop: Int, region: Int) -> Bool {
   opaque
   every at: Int {
     if @is_in_ledge(at, region) {
@@ -75,7 +77,7 @@ pub spec fn Scene.is_held_by(self, prop: Int, region: Int) -> Bool {
 }
 
 // The ledge needs just one prop, since its first cell reaches all of it. That prop is its middle if
-// a pillar there would hold it, and its first cell if not.
+// a pillar there would mend it, and its first cell if not.
 pub spec fn Scene.is_lone_prop(self, prop: Int, shape: Shape, region: Int) -> Bool {
   first = spot_of(shape.first).at
   (every at: Int {
@@ -83,7 +85,7 @@ pub spec fn Scene.is_lone_prop(self, prop: Int, shape: Shape, region: Int) -> Bo
   })
     and any middle: Int {
       @is_middle(middle, shape, region)
-        and prop == if @is_held_by(middle, region) { middle } else { first }
+        and prop == if @is_mended_by(middle, region) { middle } else { first }
     }
 }
 

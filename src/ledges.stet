@@ -57,7 +57,7 @@ pub fn find_ledges(
     spec spread = report
     if report.props.size == 1 and not report.is_cut_short {
       middle = middle_of(overreach.ledge, report.shape)
-      if is_held_by(overreach, middle, overhang, max_ledge) {
+      if is_mended_by(overreach, middle, overhang, max_ledge) {
         report.props[0] = cell_at(middle, layer)
       }
 
@@ -181,12 +181,12 @@ fn report_on(ledge: [Span], layer: Int, max_ledge: u32, room: Size) -> Ledge {
 }
 
 // Says whether a pillar under this cell of the ledge would leave the region no ledge.
-fn is_held_by(overreach: Overreach, prop: Int, overhang: u32, max_ledge: u32) -> Bool {
+fn is_mended_by(overreach: Overreach, prop: Int, overhang: u32, max_ledge: u32) -> Bool {
   proved require is_solid_layer(overreach.beyond_footing),
     is_solid_layer(overreach.ledge),
     covers(overreach.ledge, prop),
     covers(overreach.beyond_footing, prop)
-  claim result == is_in_reach_of(overreach, prop, overhang, max_ledge)
+  claim result == pillar_mends(overreach, prop, overhang, max_ledge)
 
   Overreach { beyond_footing, ledge } = overreach
 

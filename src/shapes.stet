@@ -54,11 +54,12 @@ spec fn is_box(low: Cell, high: Cell, spots: Spots) -> Bool {
         and low.x <= spot.x() <= high.x
     }
   })
-    and reaches(spots, low)
-    and reaches(spots, high)
+    and touches_sides(spots, low)
+    and touches_sides(spots, high)
 }
 
-spec fn reaches(spots: Spots, corner: Cell) -> Bool {
+// The cells touch the three sides of a box that meet at this corner.
+spec fn touches_sides(spots: Spots, corner: Cell) -> Bool {
   (any spot: Spot { spots.has(spot) and spot.layer == corner.layer })
     and (any spot: Spot { spots.has(spot) and spot.y() == corner.y })
     and (any spot: Spot { spots.has(spot) and spot.x() == corner.x })

@@ -64,7 +64,7 @@ spec fn is_report_on(report: Ledge, spans: [Span], layer: Int, max_ledge: Int) -
     }
 }
 
-spec fn is_in_reach_of(overreach: Overreach, prop: Int, overhang: Int, max_ledge: Int) -> Bool {
+spec fn pillar_mends(overreach: Overreach, prop: Int, overhang: Int, max_ledge: Int) -> Bool {
   opaque
   every at: Int {
     if covers(overreach.ledge, at) {
@@ -139,10 +139,10 @@ proof fn spread_props_are_right(report: Ledge, overreach: Overreach, scene: Scen
 }
 
 // The old footing reaches none of the ledge, so only the pixels beyond it can help.
-proof fn held_by_new_footing(overreach: Overreach, prop: Int, scene: Scene, region: Int) {
+proof fn mended_by_new_footing(overreach: Overreach, prop: Int, scene: Scene, region: Int) {
   require is_overreach_of(overreach, scene, region)
-  claim scene.is_held_by(prop, region)
-    == is_in_reach_of(overreach, prop, scene.overhang, scene.max_ledge)
+  claim scene.is_mended_by(prop, region)
+    == pillar_mends(overreach, prop, scene.overhang, scene.max_ledge)
 }
 
 proof fn first_cell_reaches_all(report: Ledge, spans: [Span], layer: Int, max_ledge: Int) {
@@ -174,7 +174,7 @@ proof fn lone_prop_is_right(
     }
 
   require report.props[0]
-    == if is_in_reach_of(overreach, middle, scene.overhang, scene.max_ledge) {
+    == if pillar_mends(overreach, middle, scene.overhang, scene.max_ledge) {
       cell_at(middle, scene.layer)
     } else {
       spread.props[0]
@@ -189,7 +189,7 @@ proof fn lone_prop_is_right(
       scene.is_measured(report, region) and scene.is_advised(report, region)
     }
   } by {
-    held_by_new_footing(overreach, middle, scene, region)
+    mended_by_new_footing(overreach, middle, scene, region)
     prove scene.is_middle(middle, report.shape, region)
   }
 }
