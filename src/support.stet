@@ -33,6 +33,48 @@ pub fn find_support(below: Regions, above: Regions, layer: Int, overhang: u32) -
     return Support { joints: Map(), is_held: List.filled(above.shapes.size, true) }
   }
 
+  var support = direct_support(below, above, layer, proof_only(overhang))
+
+  // Most regions lean on something near, and trying the rows around them finds it soonest. That
+  // takes time for each row, so the radius starts small and doubles.
+  var radius = min(overhang, first_radius)
+  loop {
+    invariant support.is_held.size == above.shapes.size
+    invariant every r in 0..support.is_held.size {
+      not support.is_held[r] or is_supported(r, above, below.spans, overhang)
+    }
+
+    proof wider_reach_supports(above, below.spans, radius, overhang)
+    support.lean(reaches_by_rows(below.spans, above, support.is_held, radius), below, layer)
+    if radius == overhang or not support.is_held.has(false) { return support }
+
+    radius = u32(min(2 * Int(radius), overhang))
+    rows_to_try = Int(radius) * above.labels.count(region => not support.is_held[region])
+    if rows_to_try > below.spans.size { break }
+  }
+
+  // The rows would now take longer than building a tree, which searches all of the overhang at
+  // once.
+  support.lean(reaches_by_tree(below.spans, above, support.is_held, overhang), below, layer)
+  support
+}
+
+// The usual overhangs are no more than this, and so take one search.
+const first_radius = 4
+
+// Returns the joints where the two layers overlap. This and `lean` are inline, since a layer of
+// many regions is measurably slower otherwise.
+inline fn direct_support(
+  below: Regions,
+  above: Regions,
+  layer: Int,
+  overhang: ProofOnly<Int>,
+) -> Support {
+  claim result.is_held.size == above.shapes.size
+  claim every region, is_held in result.is_held {
+    if is_held { is_supported(region, above, below.spans, overhang) }
+  }
+
   var joints = Map<Link, Shape>(), is_held = List.filled(above.shapes.size, false)
   each_overlap(below.spans, above.spans, 0, (i, j, shared) => {
     proof overlap_is_in_reach(above.spans[j], below.spans, i, shared.start, overhang)
@@ -47,59 +89,64 @@ pub fn find_support(below: Regions, above: Regions, layer: Int, overhang: u32) -
     is_held[link.above] = true
   })
 
-  // A search takes time for each row in its radius, so it starts small and doubles. Then it goes
-  // less than twice as far as a region's nearest support, however large the overhang is.
-  var radius = min(overhang, first_radius), tree: SpanTree? = none
-  loop {
-    invariant every r in 0..is_held.size {
-      not is_held[r] or is_supported(r, above, below.spans, overhang)
-    }
+  Support { joints, is_held }
+}
 
-    proof wider_reach_supports(above, below.spans, radius, overhang)
-    for region, shortest in shortest_reaches(below.spans, above, is_held, radius, tree) {
-      some(reach) = shortest else continue
-      link = Link { below: below.labels[reach.span_index], above: region }
-      joints[link] = span_shape(pixel_span(reach.from), layer)
-      is_held[region] = true
-    }
+// Gives each region that has a step down a joint of one cell, where that step starts.
+inline fn Support.lean(edit self, reaches: [Reach?], below: Regions, layer: Int) {
+  proved require reaches.size == @is_held.size
+  claim @is_held.size == reaches.size
+  claim every region, reach in reaches {
+    @is_held[region] == ((old @is_held)[region] or reach is not none)
+  }
 
-    if radius == overhang or not is_held.has(false) { return Support { joints, is_held } }
-    radius = u32(min(2 * Int(radius), overhang))
-
-    // Once the rows would take longer than building a tree, that finishes the search.
-    if Int(radius) * above.labels.count(region => not is_held[region]) > below.spans.size {
-      (radius, tree) = (overhang, some(SpanTree(below.spans)))
-    }
+  for region, shortest in reaches {
+    some(reach) = shortest else continue
+    link = Link { below: below.labels[reach.span_index], above: region }
+    @joints[link] = span_shape(pixel_span(reach.from), layer)
+    @is_held[region] = true
   }
 }
 
-// The usual overhangs are no more than this, and so take one search.
-const first_radius = 4
-
-// Returns the shortest step down from each region that isn't held yet, if it has one in the radius.
-fn shortest_reaches(
+// There's a step down for just those regions that aren't held yet, and have solid in the radius.
+spec fn are_found(
+  reaches: [Reach?],
   below: [Span],
   above: Regions,
   is_held: [Bool],
-  radius: u32,
-  tree: SpanTree?,
-) -> List<Reach?> {
-  proved require is_solid_layer(below), is_solid_layer(above.spans)
-  proved require if tree is some(boxes) { boxes.is_of(below) }
-  claim result.size == is_held.size
-  claim every region, reach in result {
+  radius: Int,
+) -> Bool {
+  reaches.size == is_held.size and every region, reach in reaches {
     (reach is not none) == (not is_held[region] and is_supported(region, above, below, radius))
   }
+}
+
+// Returns the shortest step down from each region that isn't held yet, if it has one in the radius.
+fn reaches_by_rows(below: [Span], above: Regions, is_held: [Bool], radius: u32) -> List<Reach?> {
+  proved require is_solid_layer(below), is_solid_layer(above.spans)
+  claim are_found(result, below, above, is_held, radius)
 
   var reaches = List<Reach?>.filled(is_held.size, none)
   for j, span in above.spans {
     region = above.labels[j]
-    if is_held[region] { continue }
-    if tree is some(boxes) {
-      boxes.shorten(edit reaches[region], span, below, radius)
-    } else if shortest_reach(span, below, radius) is some(reach) {
+    if not is_held[region] and shortest_reach(span, below, radius) is some(reach) {
       reaches[region] = shorter(reaches[region], reach)
     }
+  }
+
+  reaches
+}
+
+// Returns the same steps, in a time that hardly depends on the radius.
+fn reaches_by_tree(below: [Span], above: Regions, is_held: [Bool], radius: u32) -> List<Reach?> {
+  proved require is_solid_layer(below), is_solid_layer(above.spans)
+  claim are_found(result, below, above, is_held, radius)
+
+  tree = SpanTree(below)
+  var reaches = List<Reach?>.filled(is_held.size, none)
+  for j, span in above.spans {
+    region = above.labels[j]
+    if not is_held[region] { tree.shorten(edit reaches[region], span, below, radius) }
   }
 
   reaches
