@@ -3,10 +3,12 @@
 
 import ./src/distances { are_near }
 import ./src/footings { Scene, positions_of }
+import ./src/islands { an_island_is_an_unsupported_region, is_island }
 import ./src/ledges { Ledge }
 import ./src/regions { is_closed }
 import ./src/shapes { first_is_in }
 import ./src/spans { covers }
+import ./src/spots { Spots }
 import ./src/support { is_supported }
 
 // The second scene is the first, with pillars added. All that's new in its layer has a pixel
@@ -35,7 +37,50 @@ spec fn has_pillars_for(scene: Scene, ledges: [Ledge]) -> Bool {
   }
 }
 
-pub proof fn pillars_leave_no_fault(before: Scene, ledges: [Ledge], after: Scene, region: Int) {
+// These are the terms of `push_layer`'s claims, by which it reports only such ledges and islands.
+pub proof fn pillars_leave_no_fault(before: Scene, ledges: [Ledge], after: Scene) {
+  require before.layer > 0, before.is_reported_by(ledges), has_pillars_added(before, after)
+  require has_pillars_for(after, ledges)
+  claim every region in 0..after.above.shapes.size {
+    every at: Int { not after.is_in_ledge(at, region) }
+  } by {
+    pillars_mend_region(before, ledges, after, region)
+  }
+
+  claim every spots: Spots {
+    not is_island(spots, after.above.spans, after.below, after.layer, after.overhang)
+  }
+
+  prove every region in 0..after.above.shapes.size {
+    is_supported(region, after.above, after.below, after.overhang)
+  } by {
+    pillars_mend_region(before, ledges, after, region)
+  }
+
+  prove every spots: Spots {
+    if is_island(spots, after.above.spans, after.below, after.layer, after.overhang) { false }
+  } by {
+    an_island_is_an_unsupported_region(spots, after.above, after.below, after.layer, after.overhang)
+  }
+}
+
+// A lone prop is kept from its ledge's middle only if a pillar there would really leave a ledge.
+pub proof fn mended_means_no_ledge_is_left(before: Scene, prop: Int, after: Scene, region: Int) {
+  require after == Scene { ..before, below: after.below }
+  require every at: Int {
+    covers(after.below, at) == (covers(before.below, at) or at == prop)
+  }
+
+  claim before.is_mended_by(prop, region) == every at: Int { not after.is_in_ledge(at, region) }
+
+  prove every to: Int {
+    after.is_in_footing(to, region)
+      == (before.is_in_footing(to, region)
+        or (before.is_in_region(to, region) and are_near(to, prop, before.overhang)))
+  }
+}
+
+proof fn pillars_mend_region(before: Scene, ledges: [Ledge], after: Scene, region: Int) {
   require before.layer > 0, before.is_reported_by(ledges), has_pillars_added(before, after)
   require has_pillars_for(after, ledges), 0 <= region < after.above.shapes.size
   claim every at: Int { not after.is_in_ledge(at, region) }
@@ -60,22 +105,6 @@ pub proof fn pillars_leave_no_fault(before: Scene, ledges: [Ledge], after: Scene
     if after.is_in_footing(at, region) {
       is_supported(region, after.above, after.below, after.overhang)
     }
-  }
-}
-
-// A lone prop is kept from its ledge's middle only if a pillar there would really leave a ledge.
-pub proof fn mended_means_no_ledge_is_left(before: Scene, prop: Int, after: Scene, region: Int) {
-  require after == Scene { ..before, below: after.below }
-  require every at: Int {
-    covers(after.below, at) == (covers(before.below, at) or at == prop)
-  }
-
-  claim before.is_mended_by(prop, region) == every at: Int { not after.is_in_ledge(at, region) }
-
-  prove every to: Int {
-    after.is_in_footing(to, region)
-      == (before.is_in_footing(to, region)
-        or (before.is_in_region(to, region) and are_near(to, prop, before.overhang)))
   }
 }
 

@@ -142,24 +142,7 @@ export fn Inspector.push_layer(edit self, runs: [Run]) -> List<Event> {
     }
   }
 
-  // A region that has no support is reported, and nothing else is called unsupported.
-  spec is_first = old @layer == 0
-  claim every region, shape in @solid.shapes {
-    is_first
-      or is_supported(region, @solid, old @solid.spans, @settings.overhang)
-      or result.has(:unsupported_start(shape))
-  }
-
-  claim every event in result {
-    if event is :unsupported_start(shape) {
-      not is_first and any region in 0..@solid.shapes.size {
-        @solid.shapes[region] == shape
-          and not is_supported(region, @solid, old @solid.spans, @settings.overhang)
-      }
-    }
-  }
-
-  // The same goes for pixels, however the library has grouped them.
+  // Each island is reported with its exact shape, and nothing else is called unsupported.
   spec below = old @solid.spans
   claim every spots: Spots {
     if is_island(spots, @solid.spans, below, old @layer, @settings.overhang) {
@@ -220,22 +203,26 @@ export fn Inspector.push_layer(edit self, runs: [Run]) -> List<Event> {
     an_island_is_an_unsupported_region(spots, solid, @solid.spans, @layer, @settings.overhang)
   }
 
-  held = find_support(@solid, solid, @layer, @settings.overhang)
+  support = find_support(@solid, solid, @layer, @settings.overhang)
   ledges = match @settings.max_ledge {
     some(max_ledge) => find_ledges(@solid.spans, solid, @layer, @settings.overhang, max_ledge)
     none => []
   }
 
-  // A fine pattern takes the most memory here, so the layer below and the joints are let go early.
+  // A fine pattern takes the most memory from here on, so the layer below is let go first, and the
+  // joints as soon as they're done with.
   @solid = solid
-  @weights.hang(@pieces, held.joints, @settings.max_load)
-  pieces = @pieces.advance(@solid.shapes, held.joints.keys())
-  var necks = @necks.advance(@solid.shapes, held.joints, @layer, @settings.max_load)
+
+  // What hangs on this layer's joints is each island as it was before the layer. So they have to be
+  // weighed before the pieces advance, which adds to them and numbers them anew.
+  @weights.hang(@pieces, support.joints, @settings.max_load)
+  pieces = @pieces.advance(@solid.shapes, support.joints.keys())
+  var necks = @necks.advance(@solid.shapes, support.joints, @layer, @settings.max_load)
   necks.append(@weights.follow(pieces, @settings.max_load))
-  _ = take held.joints
+  _ = take support.joints
   hollows = @hollows.advance(@solid.spans, @layer)
 
-  var events = solid_events(@solid.shapes, held.is_held, ledges, pieces, necks)
+  var events = solid_events(@solid.shapes, support.is_held, ledges, pieces, necks)
   add_hollow_events(edit events, hollows)
 
   @layer += 1

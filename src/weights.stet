@@ -27,7 +27,7 @@ pub type Weights {
 
 pub fn Weights.new() -> Weights { Weights {} }
 
-// Hangs each island on its joints with the next layer, which the pieces don't have yet.
+// Hangs each island on its joints with the next layer. The pieces mustn't have that layer yet.
 pub fn Weights.hang(edit self, pieces: Bodies, joints: Map<Link, Shape>, max_load: u64) {
   var totals = Map<Size, Shape>()
   for link, joint in joints {
