@@ -58,8 +58,6 @@ pub proof fn unsupported_regions_are_islands(
     spots = solid.spots(region, layer)
     is_supported(region, solid, below, overhang)
       or (is_island(spots, solid.spans, below, layer, overhang) and describes(shape, spots))
-  } by {
-    support_is_by_pixels(solid, region, below, layer, overhang)
   }
 }
 

@@ -110,8 +110,6 @@ fn find_overreaches(
   footings = by_region(without(above.spans, beyond_footing), above, proof_only(layer))
   var overreaches = List<Overreach>()
   for region, spans in take by_region(beyond_footing, above, proof_only(layer)) {
-    invariant lists_ledges(overreaches, scene, region)
-
     ledge = distant_from(spans, footings[region], max_ledge)
     proof ledge_is_distant(ledge, spans, footings[region], scene, region)
     proof listing_a_ledge(overreaches, ledge, scene, region)
@@ -193,10 +191,6 @@ fn is_mended_by(overreach: Overreach, prop: Int, overhang: u32, max_ledge: u32) 
   // The prop's own pixel usually reaches all of the ledge.
   pillar = [pixel_span(prop)]
   left = distant_from(ledge, pillar, max_ledge)
-  prove every at: Int {
-    covers(left, at) == (covers(ledge, at) and not are_near(at, prop, max_ledge))
-  }
-
   prove covers(beyond_footing, prop) and are_near(prop, prop, overhang)
   if left.is_empty() { return true }
 

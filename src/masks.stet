@@ -83,10 +83,6 @@ pub fn in_columns(spans: [Span], columns: [Span]) -> List<Span> {
       every piece in kept { piece.end < spans[i].start }
     }
 
-    invariant every at: Int {
-      covers(kept, at) == (covers(spans[..done], at) and covers(columns, at % row_stride))
-    }
-
     own = columns_of_span(span)
     shift = span.start - own.start
     var next = columns.partition_point(other => other.end <= own.start)

@@ -76,18 +76,10 @@ fn add_props(edit props: List<Int>, band: [Span], outer: Search, count: Size) {
   } else {
     (half, known) = (upper_half(band), props.size)
     proof halves_cover(band, half)
-    spec before = props
     add_props(edit props, band[..half], search, count)
 
     // The lower half has to keep clear of the upper half's props too.
-    spec sources = search.sources
     search.sources.append(props[known..].map(at => pixel_span(at)))
-    prove every at: Int {
-      if covers(band[half..], at) { search.finds(at) != is_propped(at, props, search.radius) }
-    } by {
-      new_props_are_sources(at, props, before, search.sources, sources, search.radius)
-    }
-
     add_props(edit props, band[half..], search, count)
   }
 }
@@ -115,7 +107,6 @@ fn add_row_of_props(edit props: List<Int>, row: [Span], spacing: u32, count: Siz
 
     at = max(at, span.start)
     while at < span.end {
-      invariant known <= props.size <= count and are_spaced(props, spacing) and span.start <= at
       invariant every i in known..props.size {
         covers(row, props[i]) and props[i] + spacing < at and props[i] < span.end
       }

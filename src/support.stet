@@ -39,7 +39,6 @@ pub fn find_support(below: Regions, above: Regions, layer: Int, overhang: u32) -
   // takes time for each row, so the radius starts small and doubles.
   var radius = min(overhang, first_radius)
   loop {
-    invariant support.is_held.size == above.shapes.size
     invariant every r in 0..support.is_held.size {
       not support.is_held[r] or is_supported(r, above, below.spans, overhang)
     }

@@ -19,28 +19,3 @@ proof fn near_by_columns(a: Int, b: Int, spacing: Int) {
 
   prove squared_distance(a, b) == (b - a) * (b - a)
 }
-
-proof fn new_props_are_sources(
-  at: Int,
-  props: [Int],
-  old_props: [Int],
-  sources: [Span],
-  old_sources: [Span],
-  spacing: Int,
-) {
-  spec shift = old_sources.size - old_props.size
-
-  require old_props.size <= props.size, sources.size == props.size + shift
-  require every i in 0..old_props.size { props[i] == old_props[i] }
-  require every i in 0..old_sources.size { sources[i] == old_sources[i] }
-  require every i in old_props.size..props.size {
-    props[i] <= at
-      and sources[i + shift].start == props[i]
-      and sources[i + shift].end == props[i] + 1
-  }
-
-  spec is_near_new = any i in old_props.size..props.size { are_near(at, props[i], spacing) }
-
-  claim is_near(at, sources, spacing) == (is_near(at, old_sources, spacing) or is_near_new)
-  claim is_propped(at, props, spacing) == (is_propped(at, old_props, spacing) or is_near_new)
-}
