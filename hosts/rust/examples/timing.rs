@@ -1,25 +1,27 @@
 //! Times the inspector on a full plate of miniatures, and on prints that are made to be hard.
-use slicer::Model;
+use slicer::{pixels, Model};
 use std::time::{Duration, Instant};
 use stet_resin::{Inspector, Run, Settings};
 
 fn main() {
     let plate = Model::plate_of_knights();
-    time("28 knights on a 12K plate", plate.layer_count(), |layer| plate.slice(layer));
+    time("28 knights on a 12K plate", plate.layer_count() as u32, |layer| plate.slice(layer.into()));
 
-    time("checkers", 20, |layer| pixels(1000, 1000, |x, y| (x + y + layer) % 2 == 0));
-    time("noise", 50, |layer| pixels(1000, 1000, |x, y| scramble(x + 1000 * (y + 1000 * layer)) % 3 == 0));
+    time("checkers", 20, |layer| pixels(1000, 1000, |x, y| (x + y + layer) % 2 == 0).collect());
+    time("noise", 50, |layer| pixels(1000, 1000, |x, y| scramble(x + 1000 * (y + 1000 * layer)) % 3 == 0).collect());
 
     // Each layer parts one more tooth from the spine, and the last joins them all again.
-    time("a comb of 5,000 teeth", 5001, |layer| pixels(10_000, 1, |x, _| layer == 5000 || x % 2 == 0 || x > 2 * layer));
+    time("a comb of 5,000 teeth", 5001, |layer| {
+        pixels(10_000, 1, |x, _| layer == 5000 || x % 2 == 0 || x > 2 * layer).collect()
+    });
 }
 
-fn time(name: &str, layers: i64, slice: impl Fn(i64) -> Vec<Run>) {
+fn time(name: &str, layers: u32, slice: impl Fn(u32) -> Vec<Run>) {
     time_with(None, name, layers, &slice);
     time_with(Some(40), "  with max_ledge 40", layers, &slice);
 }
 
-fn time_with(max_ledge: Option<u32>, name: &str, layers: i64, slice: impl Fn(i64) -> Vec<Run>) {
+fn time_with(max_ledge: Option<u32>, name: &str, layers: u32, slice: impl Fn(u32) -> Vec<Run>) {
     let mut inspector = Inspector::new(&Settings { overhang: 2, max_load: 40_000, max_ledge }).unwrap();
     let (mut run_count, mut event_count, mut spent) = (0, 0, Duration::ZERO);
     for layer in 0..layers {
@@ -34,12 +36,7 @@ fn time_with(max_ledge: Option<u32>, name: &str, layers: i64, slice: impl Fn(i64
     println!("{name}: {layers} layers, {run_count} runs, {event_count} events, {spent:.1?}, {each} ns a run");
 }
 
-fn pixels(columns: u32, rows: u32, is_solid: impl Fn(i64, i64) -> bool) -> Vec<Run> {
-    let all = (0..rows).flat_map(|y| (0..columns).map(move |x| Run { y, start: x, end: x + 1 }));
-    all.filter(|run| is_solid(run.start.into(), run.y.into())).collect()
-}
-
-fn scramble(n: i64) -> u64 {
-    let mixed = (n as u64).wrapping_mul(0x9e37_79b9_7f4a_7c15);
+fn scramble(n: u32) -> u64 {
+    let mixed = u64::from(n).wrapping_mul(0x9e37_79b9_7f4a_7c15);
     (mixed ^ mixed >> 32).wrapping_mul(0xbf58_476d_1ce4_e5b9) >> 32
 }

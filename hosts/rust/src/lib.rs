@@ -69,6 +69,11 @@ impl Model {
         self.solids.iter().map(|form| form.layers().end).max().unwrap_or(0)
     }
 
+    /// Slices each layer in turn, from the plate on.
+    pub fn layers(&self) -> impl Iterator<Item = Vec<Run>> + '_ {
+        (0..self.layer_count()).map(|layer| self.slice(layer))
+    }
+
     /// The runs come form by form, and overlap where the forms do. The inspector doesn't mind.
     pub fn slice(&self, layer: i64) -> Vec<Run> {
         let pixel = |n: i64| u32::try_from(n).expect("the model is off the plate");
@@ -118,15 +123,8 @@ impl Model {
     }
 }
 
-/// A layer in which each solid pixel is a region of its own, and so is each empty one.
-pub fn checkerboard(columns: u32, rows: u32) -> Vec<Run> {
-    (0..rows).flat_map(|y| (y % 2..columns).step_by(2).map(move |x| Run { y, start: x, end: x + 1 })).collect()
-}
-
-/// The most memory that this process has had at once.
-#[cfg(target_os = "linux")]
-pub fn peak_kilobytes() -> u64 {
-    let status = std::fs::read_to_string("/proc/self/status").unwrap();
-    let line = status.lines().find(|line| line.starts_with("VmHWM:")).unwrap();
-    line.split_whitespace().nth(1).unwrap().parse().unwrap()
+/// Slices a pattern instead of a model. Each `(x, y)` that passes the test is a run of its own, in order.
+pub fn pixels(columns: u32, rows: u32, mut is_solid: impl FnMut(u32, u32) -> bool) -> impl Iterator<Item = Run> {
+    let all = (0..rows).flat_map(move |y| (0..columns).map(move |x| Run { y, start: x, end: x + 1 }));
+    all.filter(move |run| is_solid(run.start, run.y))
 }

@@ -8,8 +8,8 @@ fn main() -> Result<(), Box<dyn Error>> {
     model.add_knight([0, 0], 1);
 
     let mut inspector = Inspector::new(&Settings { overhang: 2, max_load: 2000, max_ledge: Some(5) })?;
-    for layer in 0..model.layer_count() {
-        for event in inspector.push_layer(&model.slice(layer))? {
+    for (layer, runs) in model.layers().enumerate() {
+        for event in inspector.push_layer(&runs)? {
             println!("layer {layer:3}: {}", describe(&event));
         }
     }

@@ -1,24 +1,29 @@
 //! What a caller in Rust sees.
+mod common;
+
+use common::inspect;
 use slicer::{Form, Model};
 use std::collections::HashSet;
-use stet_resin::{Cell, Event, Inspector, Run, Settings};
+use stet_resin::{Cell, Event, Inspector, Ledge, Run, Settings};
 
 const SETTINGS: Settings = Settings { overhang: 2, max_load: 2000, max_ledge: None };
 
-fn inspect(model: &Model, settings: &Settings) -> Vec<Event> {
-    let mut inspector = Inspector::new(settings).unwrap();
-    let mut events = Vec::new();
-    for layer in 0..model.layer_count() {
-        events.extend(inspector.push_layer(&model.slice(layer)).unwrap());
-    }
-    events.extend(inspector.finish().unwrap());
-    events
+fn knight(scale: i64) -> Model {
+    let mut model = Model::default();
+    model.add_knight([0, 0], scale);
+    model
 }
 
-fn knight() -> Model {
-    let mut model = Model::default();
-    model.add_knight([0, 0], 1);
-    model
+/// Adds a pillar of one pixel from the plate up to each of the model's props, and returns the ledges that they're for.
+fn add_pillars(model: &mut Model, settings: &Settings) -> Vec<Ledge> {
+    let mut ledges = Vec::new();
+    for event in inspect(model.layers(), settings) {
+        let Event::Ledge(ledge) = event else { continue };
+        let pillars = ledge.props.iter().map(|at| Form::Block { corner: [at.x, at.y, 0], size: [1, 1, at.layer] });
+        model.solids.extend(pillars);
+        ledges.push(ledge);
+    }
+    ledges
 }
 
 fn cells_in(runs: &[Run]) -> i64 {
@@ -33,7 +38,7 @@ fn cells_in_ball(radius: i64) -> i64 {
 
 #[test]
 fn the_knight_has_just_the_faults_he_was_given() {
-    let events = inspect(&knight(), &SETTINGS);
+    let events = inspect(knight(1).layers(), &SETTINGS);
     let [Event::UnsupportedStart(tip), Event::PiecesJoined(sword), Event::SealedCavity(chest), Event::OverloadedNeck(ankles), Event::HollowOpened(head)] =
         &events[..]
     else {
@@ -43,7 +48,7 @@ fn the_knight_has_just_the_faults_he_was_given() {
     assert_eq!((sword.part.volume, &sword.part.first, sword.into.layer), (13 * 50, &tip.first, 0));
     assert_eq!((ankles.joint.volume, ankles.joint.low.layer, ankles.joint.high.layer), (2 * 13, 4, 4));
     let mut loads = (4..132).scan(0, |load, layer| {
-        *load += cells_in(&knight().slice(layer));
+        *load += cells_in(&knight(1).slice(layer));
         Some(*load)
     });
     assert_eq!(loads.find(|&load| load > 2 * 13 * 2000), Some(ankles.load));
@@ -54,42 +59,29 @@ fn the_knight_has_just_the_faults_he_was_given() {
 #[test]
 fn pillars_under_the_knights_props_leave_him_no_ledge_and_no_unsupported_start() {
     let settings = Settings { max_ledge: Some(5), ..SETTINGS };
-    let mut model = knight();
-    let mut props = Vec::new();
-    for event in inspect(&model, &settings) {
-        if let Event::Ledge(ledge) = event {
-            assert!(!ledge.is_cut_short);
-            props.push(Vec::from_iter(ledge.props.iter().map(|prop| [prop.x, prop.y, prop.layer])));
-        }
-    }
+    let mut model = knight(1);
+    let ledges = add_pillars(&mut model, &settings);
+    assert!(ledges.iter().all(|ledge| !ledge.is_cut_short));
+    let props = ledges.iter().map(|ledge| Vec::from_iter(ledge.props.iter().map(|at| [at.x, at.y, at.layer])));
 
     // These are the sword's tip, and the middle of the arm.
-    assert_eq!(props, [vec![[74, 30, 40]], vec![[61, 27, 90], [65, 31, 90]]]);
+    assert_eq!(Vec::from_iter(props), [vec![[74, 30, 40]], vec![[61, 27, 90], [65, 31, 90]]]);
 
-    model
-        .solids
-        .extend(props.concat().iter().map(|&[x, y, layer]| Form::Block { corner: [x, y, 0], size: [1, 1, layer] }));
-    let events = inspect(&model, &settings);
+    let events = inspect(model.layers(), &settings);
     assert!(!events.iter().any(|event| matches!(event, Event::Ledge(_) | Event::UnsupportedStart(_))), "{events:?}");
 }
 
 #[test]
 fn pillars_under_a_large_knights_props_dont_hide_his_ankles() {
     let settings = Settings { overhang: 2, max_load: 40_000, max_ledge: Some(40) };
-    let mut model = Model::default();
-    model.add_knight([0, 0], 20);
-    let mut pillars = Vec::new();
-    for event in inspect(&model, &settings) {
-        let Event::Ledge(ledge) = event else { continue };
-        pillars.extend(ledge.props.iter().map(|at| Form::Block { corner: [at.x, at.y, 0], size: [1, 1, at.layer] }));
-    }
-    assert_eq!(pillars.len(), 93);
-    model.solids.extend(pillars);
+    let mut model = knight(20);
+    let ledges = add_pillars(&mut model, &settings);
+    assert_eq!(ledges.iter().map(|ledge| ledge.props.len()).sum::<usize>(), 93);
 
     let mut inspector = Inspector::new(&settings).unwrap();
     let mut necks = Vec::new();
-    for layer in 0..model.layer_count() {
-        for event in inspector.push_layer(&model.slice(layer)).unwrap() {
+    for (layer, runs) in model.layers().enumerate() {
+        for event in inspector.push_layer(&runs).unwrap() {
             let Event::OverloadedNeck(neck) = event else { continue };
             necks.push((layer, neck.load, neck.joint.volume));
         }

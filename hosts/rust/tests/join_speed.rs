@@ -1,5 +1,8 @@
 //! Times a layer that joins many pieces to a wall, which may have left a post behind in each layer.
-use std::time::{Duration, Instant};
+mod common;
+
+use common::{best_of_three, timed_push};
+use std::time::Duration;
 use stet_resin::{Event, Inspector, Run, Settings};
 
 /// Row 0 of a layer of the wall, which has this many posts so far.
@@ -32,9 +35,8 @@ fn a_lid_joins_588_672_islands_to_a_wall_with_2000_posts_in_less_than_2_seconds(
     assert_eq!((count(&events, |event| matches!(event, Event::UnsupportedStart(_))), events.len()), (588_672, 588_672));
 
     let lid = Vec::from_iter((0..5120).map(|y| Run { y, start: 0, end: 11_520 }));
-    let start = Instant::now();
-    let events = inspector.push_layer(&lid).unwrap();
-    assert!(start.elapsed() < Duration::from_secs(2), "{:?}", start.elapsed());
+    let (events, time) = timed_push(&mut inspector, &lid);
+    assert!(time < Duration::from_secs(2), "{time:?}");
     assert_eq!((count(&events, |event| matches!(event, Event::PiecesJoined(_))), events.len()), (588_672, 588_672));
 }
 
@@ -62,9 +64,7 @@ fn time_to_join(posts: u32, island: &[&'static str], lid: &'static str) -> Durat
     }
 
     let runs = beside_posts(rows().flat_map(|y| repeated(y, lid)).collect());
-    let start = Instant::now();
-    let events = inspector.push_layer(&runs).unwrap();
-    let time = start.elapsed();
+    let (events, time) = timed_push(&mut inspector, &runs);
     assert_eq!(count(&events, |event| matches!(event, Event::PiecesJoined(_))), 20_000);
     time
 }
@@ -74,8 +74,7 @@ fn however_islands_join_a_piece_its_old_forks_dont_slow_them() {
     // The islands are specks, bars or forks. Each is joined by a region of its own, or its row's, or by one branch.
     let islands: [&[&str]; 3] = [&["#.#"], &["#.###", "#.###"], &["#.###", "#.#.#", "#.#.#"]];
     for (island, lid) in islands.iter().flat_map(|island| ["#####", "######", "###.#"].map(|lid| (island, lid))) {
-        // The least of a few tries, since the machine may be busy.
-        let [plain, forked] = [0, 999].map(|posts| (0..3).map(|_| time_to_join(posts, island, lid)).min().unwrap());
+        let [plain, forked] = [0, 999].map(|posts| best_of_three(|| time_to_join(posts, island, lid)));
         assert!(forked < 2 * plain + Duration::from_millis(50), "{plain:?} grew to {forked:?} for {island:?} {lid}");
     }
 }

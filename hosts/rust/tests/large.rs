@@ -1,18 +1,14 @@
 //! Prints of a real size, through the built library.
+mod common;
+
+use common::{inspect, Random};
+use slicer::pixels;
 use stet_resin::{Cell, Event, Inspector, Run, Settings, Shape};
 
 /// `[layer, y, x]`, so that points are ordered as cells are.
 type Point = [i64; 3];
 
-fn inspect(layers: i64, slice: impl Fn(i64) -> Vec<Run>) -> Vec<Event> {
-    let mut inspector = Inspector::new(&Settings { overhang: 0, max_load: u64::MAX, max_ledge: None }).unwrap();
-    let mut events = Vec::new();
-    for layer in 0..layers {
-        events.extend(inspector.push_layer(&slice(layer)).unwrap());
-    }
-    events.extend(inspector.finish().unwrap());
-    events
-}
+const SETTINGS: Settings = Settings { overhang: 0, max_load: u64::MAX, max_ledge: None };
 
 fn cell([layer, y, x]: Point) -> Cell {
     Cell { layer, y, x }
@@ -21,14 +17,15 @@ fn cell([layer, y, x]: Point) -> Cell {
 #[test]
 fn a_hollow_of_1300_cells_each_way_is_counted_exactly_and_drains_by_one_pixel() {
     let events_with = |has_drain: bool| {
-        inspect(1302, |layer| {
+        let slice = |layer| {
             let row = |y: u32| {
                 let is_closed = layer == 0 || layer == 1301 || y == 0 || y == 1301;
                 let end = if has_drain && (layer, y) == (1300, 1300) { 0 } else { 1 };
                 [Run { y, start: 0, end }, Run { y, start: if is_closed { 1 } else { 1301 }, end: 1302 }]
             };
-            (0..1302).flat_map(row).collect()
-        })
+            Vec::from_iter((0..1302).flat_map(row))
+        };
+        inspect((0..1302).map(slice), &SETTINGS)
     };
     let hollow = |height: i64| Shape {
         volume: 1300 * 1300 * height,
@@ -44,7 +41,7 @@ fn a_hollow_of_1300_cells_each_way_is_counted_exactly_and_drains_by_one_pixel() 
 fn the_largest_layer_on_one_post_is_a_ledge_but_for_a_quarter_circle() {
     let slab = Vec::from_iter((0..1_000_000).map(|y| Run { y, start: 0, end: 1_000_000 }));
     for (limit, is_cut_short) in [(0, true), (40, true), (3000, true), (5000, false), (999_998, false)] {
-        let settings = Settings { overhang: 0, max_load: u64::MAX, max_ledge: Some(limit as u32) };
+        let settings = Settings { max_ledge: Some(limit as u32), ..SETTINGS };
         let mut inspector = Inspector::new(&settings).unwrap();
         inspector.push_layer(&[Run { y: 0, start: 0, end: 1 }]).unwrap();
         let [Event::Ledge(ledge)] = &inspector.push_layer(&slab).unwrap()[..] else { panic!("not one ledge") };
@@ -97,20 +94,15 @@ fn shape_of(points: &[Point]) -> Shape {
 /// 69%, so those have the longest and most tangled ones.
 #[test]
 fn a_sponge_has_just_the_cavities_and_islands_that_flooding_finds() {
-    let mut state = 1u64;
+    let mut random = Random::new();
     for percent_solid in [59, 69, 75] {
-        let solid = Vec::from_iter((0..SIDE.pow(3)).map(|_| {
-            state = state.wrapping_mul(6364136223846793005).wrapping_add(1442695040888963407);
-            (state >> 33) % 100 < percent_solid
-        }));
+        let solid = Vec::from_iter((0..SIDE.pow(3)).map(|_| random.below(100) < percent_solid));
         let is_solid = |point| solid[index_of(point).unwrap()];
 
         let (mut cavities, mut islands) = (Vec::new(), Vec::new());
-        let slice = |layer| {
-            let pixels = (0..SIDE as u32).flat_map(|y| (0..SIDE as u32).map(move |x| Run { y, start: x, end: x + 1 }));
-            pixels.filter(|run| is_solid([layer, run.y.into(), run.start.into()])).collect()
-        };
-        for event in inspect(SIDE, slice) {
+        let slice =
+            |layer| Vec::from_iter(pixels(SIDE as u32, SIDE as u32, |x, y| is_solid([layer, y.into(), x.into()])));
+        for event in inspect((0..SIDE).map(slice), &SETTINGS) {
             match event {
                 Event::SealedCavity(shape) => cavities.push(shape),
                 Event::UnsupportedStart(shape) => islands.push(shape),

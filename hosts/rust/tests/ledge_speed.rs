@@ -1,6 +1,9 @@
 //! Compares the times that one print takes with different limits on its ledges.
+mod common;
+
+use common::{best_of_three, timed_push};
 use slicer::Model;
-use std::time::{Duration, Instant};
+use std::time::Duration;
 use stet_resin::{Event, Inspector, Run, Settings};
 
 #[derive(Debug, Default)]
@@ -10,7 +13,7 @@ struct Outcome {
 }
 
 /// The inspectors take turns at each layer, so a busy machine slows them alike.
-fn inspect<const N: usize>(
+fn side_by_side<const N: usize>(
     layers: impl Iterator<Item = Vec<Run>>,
     overhangs_and_limits: [(u32, Option<u32>); N],
 ) -> [Outcome; N] {
@@ -19,23 +22,28 @@ fn inspect<const N: usize>(
     });
     for runs in layers {
         for (inspector, outcome) in &mut all {
-            let start = Instant::now();
-            let events = inspector.push_layer(&runs).unwrap();
-            outcome.time += start.elapsed();
+            let (events, time) = timed_push(inspector, &runs);
+            outcome.time += time;
             outcome.ledges += events.iter().filter(|event| matches!(event, Event::Ledge(_))).count();
         }
     }
     all.map(|(_, outcome)| outcome)
 }
 
+fn assert_the_plate_takes_at_most_three_times_as_long_at_40(overhang: u32) {
+    let [off, on] = side_by_side(Model::plate_of_knights().layers(), [(overhang, None), (overhang, Some(40))]);
+    assert!(on.ledges > 0 && on.time <= 3 * off.time, "{off:?} grew to {on:?}");
+}
+
+// These two are the slowest tests, so they're separate in order to run at the same time.
 #[test]
-fn the_plate_of_knights_takes_at_most_three_times_as_long_at_40() {
-    let plate = Model::plate_of_knights();
-    for overhang in [0, 2] {
-        let layers = (0..plate.layer_count()).map(|layer| plate.slice(layer));
-        let [off, on] = inspect(layers, [(overhang, None), (overhang, Some(40))]);
-        assert!(on.ledges > 0 && on.time <= 3 * off.time, "{off:?} grew to {on:?}");
-    }
+fn ledges_add_little_to_the_plate_of_knights_at_overhang_0() {
+    assert_the_plate_takes_at_most_three_times_as_long_at_40(0);
+}
+
+#[test]
+fn ledges_add_little_to_the_plate_of_knights_at_overhang_2() {
+    assert_the_plate_takes_at_most_three_times_as_long_at_40(2);
 }
 
 #[test]
@@ -56,14 +64,12 @@ fn no_print_is_slowed_by_more_max_ledge_or_overhang_than_it_needs() {
         let settings =
             [(1, enough), (1, 3 * enough), (1, 30 * enough), (1, u32::MAX), (3000, enough), (u32::MAX, enough)];
 
-        // The least of a few tries, since the machine may be busy.
         let [needed, others @ ..] = settings.map(|(overhang, limit)| {
-            let once = |_| {
-                let [outcome] = inspect([below.clone(), above.clone()].into_iter(), [(overhang, Some(limit))]);
+            best_of_three(|| {
+                let [outcome] = side_by_side([below.clone(), above.clone()].into_iter(), [(overhang, Some(limit))]);
                 assert_eq!(outcome.ledges, 0);
                 outcome.time
-            };
-            (0..3).map(once).min().unwrap()
+            })
         });
         for more in others {
             assert!(more < 2 * needed + Duration::from_millis(50), "{needed:?} at {enough} grew to {more:?}");

@@ -1,5 +1,7 @@
 //! Caps a call's memory as README.md shows.
-use slicer::checkerboard;
+mod common;
+
+use common::checkerboard;
 use stet_resin::stet::{ErrorKind, Limits};
 use stet_resin::{Event, Inspector, Run, Settings};
 

@@ -1,6 +1,8 @@
 //! Peak memory is the whole process's, so this test has a file to itself.
 #![cfg(target_os = "linux")]
-use slicer::{checkerboard, peak_kilobytes};
+mod common;
+
+use common::{checkerboard, peak_kilobytes};
 use stet_resin::{Inspector, Settings};
 
 #[test]

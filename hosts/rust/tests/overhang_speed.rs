@@ -1,20 +1,20 @@
-//! Compares the times that one print takes under different settings.
-use std::time::{Duration, Instant};
+//! Compares the times that one print takes at different overhangs.
+mod common;
+
+use common::{best_of_three, inspect, long_runs, timed_push, Random};
+use slicer::pixels;
+use std::time::Duration;
 use stet_resin::{Cell, Event, Inspector, Run, Settings};
 
-fn inspect(layers: &[Vec<Run>], overhang: u32) -> Vec<Event> {
-    let mut inspector = Inspector::new(&Settings { overhang, max_load: 2000, max_ledge: None }).unwrap();
-    layers.iter().flat_map(|runs| inspector.push_layer(runs).unwrap()).collect()
+fn settings(overhang: u32) -> Settings {
+    Settings { overhang, max_load: 2000, max_ledge: None }
 }
 
-/// The least of a few tries, since the machine may be busy.
 fn time(layers: &[Vec<Run>], overhang: u32) -> Duration {
-    let once = |_| {
-        let start = Instant::now();
-        inspect(layers, overhang);
-        start.elapsed()
-    };
-    (0..3).map(once).min().unwrap()
+    best_of_three(|| {
+        let mut inspector = Inspector::new(&settings(overhang)).unwrap();
+        layers.iter().map(|runs| timed_push(&mut inspector, runs).1).sum()
+    })
 }
 
 fn assert_no_slower_at_largest_overhang(layers: &[Vec<Run>], enough: u32) {
@@ -33,57 +33,40 @@ fn leaning_fins_take_no_longer_at_the_largest_overhang() {
 
 #[test]
 fn no_print_is_slowed_by_more_overhang_than_it_needs() {
-    let mut state = 1u64;
-    let mut below = |limit: u32| {
-        state = state.wrapping_mul(6364136223846793005).wrapping_add(1442695040888963407);
-        (state >> 33) as u32 % limit
-    };
+    let mut random = Random::new();
 
     // Each print is of scattered blocks, from specks to long fins, and from crowded to far apart.
     for _ in 0..16 {
-        let (columns, rows) = (125 << below(5), 1000 << below(2));
-        let (widest, tallest) = (1 << below(5), 1 << below(10));
+        let (columns, rows) = (125 << random.below(5), 1000 << random.below(2));
+        let (widest, tallest) = (1 << random.below(5), 1 << random.below(10));
         let mut layers = vec![Vec::new(); 3];
         for runs in &mut layers {
             while runs.len() < 3000 {
-                let (start, top) = (below(columns), below(rows));
-                let end = start + 1 + below(widest);
-                runs.extend((top..=top + below(tallest)).map(|y| Run { y, start, end }));
+                let (start, top) = (random.below(columns), random.below(rows));
+                let end = start + 1 + random.below(widest);
+                runs.extend((top..=top + random.below(tallest)).map(|y| Run { y, start, end }));
             }
         }
 
         let has_island = |&overhang: &u32| {
-            inspect(&layers, overhang).iter().any(|event| matches!(event, Event::UnsupportedStart(_)))
+            inspect(&layers, &settings(overhang)).iter().any(|event| matches!(event, Event::UnsupportedStart(_)))
         };
         let enough = (0..).map(|power| 1 << power).find(|overhang| !has_island(overhang)).unwrap();
         assert_no_slower_at_largest_overhang(&layers, enough);
-        assert_eq!(inspect(&layers, enough), inspect(&layers, u32::MAX));
+        assert_eq!(inspect(&layers, &settings(enough)), inspect(&layers, &settings(u32::MAX)));
     }
-}
-
-/// The pixels that pass the test, as runs that are as long as they can be.
-fn layer_of(columns: u32, rows: u32, is_solid: impl Fn(u32, u32) -> bool) -> Vec<Run> {
-    let mut runs = Vec::<Run>::new();
-    for (y, x) in (0..rows).flat_map(|y| (0..columns).map(move |x| (y, x))).filter(|&(y, x)| is_solid(x, y)) {
-        match runs.last_mut() {
-            Some(run) if (run.y, run.end) == (y, x) => run.end += 1,
-            _ => runs.push(Run { y, start: x, end: x + 1 }),
-        }
-    }
-    runs
 }
 
 #[test]
 fn a_grille_takes_less_than_5_seconds_at_any_overhang() {
-    let wall = layer_of(11_520, 5120, |x, _| x < 100);
-    let grille = layer_of(11_520, 5120, |x, y| x < 100 || x >= 3000 && (x % 40 < 10 || y % 40 < 10));
+    let wall = long_runs(pixels(11_520, 5120, |x, _| x < 100));
+    let grille = long_runs(pixels(11_520, 5120, |x, y| x < 100 || x >= 3000 && (x % 40 < 10 || y % 40 < 10)));
     for overhang in [2, 100, 1000, 2900, 2901, u32::MAX] {
         let mut inspector = Inspector::new(&Settings { overhang, max_load: u64::MAX, max_ledge: None }).unwrap();
         assert_eq!(inspector.push_layer(&wall).unwrap(), []);
 
-        let start = Instant::now();
-        let events = inspector.push_layer(&grille).unwrap();
-        assert!(start.elapsed() < Duration::from_secs(5), "{:?} at {overhang}", start.elapsed());
+        let (events, time) = timed_push(&mut inspector, &grille);
+        assert!(time < Duration::from_secs(5), "{time:?} at {overhang}");
         if overhang > 2900 {
             assert_eq!(events, []);
         } else {
@@ -111,8 +94,8 @@ fn no_pattern_is_much_slower_for_being_far_from_its_support() {
 
     for (i, support) in supports.into_iter().enumerate() {
         for (j, pattern) in patterns.into_iter().enumerate() {
-            let middle = layer_of(2000, 2000, |x, y| x >= 1000 && y >= 1000 && pattern(x, y));
-            let layers = [layer_of(3000, 3000, support), middle];
+            let middle = long_runs(pixels(2000, 2000, |x, y| x >= 1000 && y >= 1000 && pattern(x, y)));
+            let layers = [long_runs(pixels(3000, 3000, support)), middle];
             let usual = time(&layers, 2);
             for overhang in [100, 700, u32::MAX] {
                 let far = time(&layers, overhang);
