@@ -33,7 +33,7 @@ type Kind =
 
 fn Cut.kind(self) -> Kind {
   if @reported_area == 0 { return :unreported }
-  is_mostly_unreported = 2 * @reported_area < @area()
+  is_mostly_unreported = 2 * i128(@reported_area) < @area()
   if is_mostly_unreported { :shared } else { :reported }
 }
 
