@@ -2,6 +2,11 @@
 use std::ops::Range;
 use stet_resin::Run;
 
+/// Has `cargo test` build and run the examples in README.md.
+#[cfg(doctest)]
+#[doc = include_str!("../../../README.md")]
+struct Readme;
+
 /// Positions are `[x, y, layer]`, in cells.
 pub enum Form {
     Ball { center: [i64; 3], radius: i64 },
