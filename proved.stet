@@ -58,9 +58,13 @@ pub proof fn pillars_leave_no_fault(before: Scene, ledges: [Ledge], after: Scene
   }
 
   prove every spots: Spots {
-    if is_island(spots, after.above.spans, after.below, after.layer, after.overhang) { false }
+    not is_island(spots, after.above.spans, after.below, after.layer, after.overhang)
   } by {
-    an_island_is_an_unsupported_region(spots, after.above, after.below, after.layer, after.overhang)
+    if is_island(spots, after.above.spans, after.below, after.layer, after.overhang) {
+      an_island_is_an_unsupported_region(
+        spots, after.above, after.below, after.layer, after.overhang,
+      )
+    }
   }
 }
 

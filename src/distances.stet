@@ -1,5 +1,5 @@
-// Says what it is for pixels to be within a distance. Every claim about the overhang or `max_ledge`
-// comes down to `are_near`. None of this is built.
+// Says what it is for pixels to be within a distance. The rules for the overhang and `max_ledge`
+// all come down to `are_near`. None of this is built.
 
 import ./spans { Span, covers, in_one_row, is_solid_layer, row_stride }
 

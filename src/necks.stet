@@ -65,8 +65,8 @@ fn Necks.joint_leaves(self, joints: Map<Link, Shape>, layer: Int) -> List<Limb> 
   })
 }
 
-// Zips each region's later joints into its first, since they share its load. Returns the leaf that
-// this leaves each region, if it has a joint at all.
+// Zips each region's later joints into its first, since they share its load. Returns that first
+// joint's leaf for each region, if it has a joint at all.
 fn Necks.zip_joints(edit self, joints: Map<Link, Shape>, region_count: Size) -> List<Size?> {
   var zipper = Zipper {}, zipped = List<Size?>.filled(region_count, none), leaf = @first_leaf
   for link, _ in joints {
@@ -84,6 +84,7 @@ fn Necks.zip_joints(edit self, joints: Map<Link, Shape>, region_count: Size) -> 
 }
 
 // Returns a leaf for each region. One that has no joint starts a tree, on the plate or in midair.
+// It takes `zipped` so that it's freed before the leaves are set, when memory peaks.
 fn Necks.region_leaves(
   edit self,
   regions: [Shape],
